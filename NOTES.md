@@ -1,0 +1,19 @@
+# Notes
+
+## Open questions about the spec
+- **Which stretches are removed when those that cancel overlap?** The spec doesn't say. We remove
+  those that leave the fewest items, so `5, -5, 1, 2, 2` leaves `5`. Canceling from the left would
+  leave `1, 2, 2`. The totals are the same either way.
+- **Does "the most that don't overlap" count stretches or items?** We count stretches.
+
+## Rules that must always hold
+1. Every stretch that I'm given has at least one item, and meets my target exactly in every
+   quantity, however large or negative the amounts are.
+2. Listing gives me every such stretch once, and the count is the number that it gives.
+3. No match is longer than the longest or shorter than the shortest, and I'm only told that there's
+   none when there is none.
+4. The stretches that don't overlap share no item, and no larger set of them exists.
+5. Removing the stretches that cancel never changes my list's totals, and keeps the other items in
+   order.
+6. Nothing in what remains still cancels.
+7. An item with too few or too many amounts is refused, and is never padded or cut short.

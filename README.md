@@ -1,0 +1,3 @@
+# stretches
+Finds, counts and cuts out consecutive stretches whose signed amounts reach an exact total, in one
+quantity or several at once.
