@@ -1,0 +1,45 @@
+// Answers questions about the stretches that reach a target.
+
+import ./index { Index }
+import ./stretch { Stretch, reaches }
+
+// The stretches of one list that reach one target. It doesn't hold on to the list.
+pub type Matches { index: Index }
+
+internal fn Matches.of(take index: Index) -> Matches { Matches { index } }
+
+// The items from `start` up to `end` are a match.
+pub spec fn Matches.has(self, start: Int, end: Int) -> Bool {
+  reaches(@index.rows, @index.target, start, end)
+}
+
+// The match with the fewest items. Of several that tie, it's the earliest.
+pub fn Matches.shortest(self) -> Stretch? {
+  claim if result is some(best) { @has(best.start, best.end) }
+  claim every start: Int, end: Int {
+    if @has(start, end) {
+      result is some(best) and is_shorter_or_earlier(best, start, end)
+    }
+  }
+
+  var best: Stretch? = none
+  for end, link in @index.nearest_start {
+    invariant if best is some(known) { @has(known.start, known.end) and known.end < end }
+    invariant every start: Int, earlier: Int {
+      if earlier < end and @has(start, earlier) {
+        best is some(known) and is_shorter_or_earlier(known, start, earlier)
+      }
+    }
+
+    start = link else continue
+    if best is some(known) and known.size() <= end - start { continue }
+    best = Stretch { start, end }
+  }
+
+  best
+}
+
+// `best` is shorter than the stretch from `start` to `end`, or else as long and no later.
+spec fn is_shorter_or_earlier(best: Stretch, start: Int, end: Int) -> Bool {
+  best.end - best.start < end - start or (best.end - best.start == end - start and best.end <= end)
+}

@@ -1,0 +1,27 @@
+// What a stretch is, and the terms in which the package's claims are stated.
+//
+// A *row* is one item's amounts, with one amount for each quantity. A *boundary* is a position
+// between items: boundary 0 is before the first item, and boundary n is after the nth.
+
+// The consecutive items `items[start..end]`. A stretch is never empty.
+pub data Stretch { start: Size, end: Size } where start < end
+
+// The number of items in the stretch.
+pub fn Stretch.size(self) -> Size { @end - @start }
+
+// The exact sum of one quantity. Rows that lack it are refused before they get here.
+pub spec fn total(rows: [List<Int>], quantity: Int) -> Int {
+  rows.sum(row => row.get(quantity) else 0)
+}
+
+// `rows[start..end]` isn't empty, and adds up to the target in every quantity.
+pub spec fn reaches(rows: [List<Int>], target: [Int], start: Int, end: Int) -> Bool {
+  0 <= start < end <= rows.size
+    and every quantity in 0..target.size { total(rows[start..end], quantity) == target[quantity] }
+}
+
+// `rows[start..end]` isn't empty, and adds up to zero in every quantity.
+pub spec fn cancels(rows: [List<Int>], quantities: Int, start: Int, end: Int) -> Bool {
+  0 <= start < end <= rows.size
+    and every quantity in 0..quantities { total(rows[start..end], quantity) == 0 }
+}

@@ -1,0 +1,76 @@
+import stretches { Matches, Problem, Stretch, WrongAmountCount }
+import ./model { Case, Sample }
+
+fn find(amounts: [Int], target: Int) -> Matches {
+  stretches.find(amounts, [target], amount => [amount])
+}
+
+fn find_rows(rows: [List<Int>], target: [Int]) -> Matches {
+  stretches.find(rows, target, row => row)
+}
+
+fn span(start: Size, end: Size) -> Stretch { Stretch { start, end } }
+
+fn expect_agrees_with_model(case: Case) {
+  found = find_rows(case.rows, case.target)
+  expected = case.matches()
+  expect found.shortest() == expected.min_by(one => (one.end - one.start, one.start))
+}
+
+test "agrees with the model on every small case" {
+  for case in model.small_cases() { expect_agrees_with_model(case) }
+}
+
+test "agrees with the model on generated cases" (sample: Sample) {
+  expect_agrees_with_model(sample.to_case())
+}
+
+test "the shortest match may have negative amounts" {
+  expect find([1, 1, 1, 1, 9, -5], 4).shortest() == span(4, 6)
+}
+
+test "an empty stretch doesn't reach zero" {
+  expect find([], 0).shortest() is none
+  expect find([1, 2], 0).shortest() is none
+  expect find([1, 0, 2], 0).shortest() == span(1, 2)
+}
+
+test "a match meets the target in every quantity" {
+  expect find_rows([[5, 1], [-5, 1], [0, -2]], [0, 0]).shortest() == span(0, 3)
+}
+
+test "totals past 64 bits don't wrap" {
+  largest = Int.max_value()
+  expect find([largest, largest, 2], 0).shortest() is none
+  expect find([largest, largest, -largest, -3], largest - 3).shortest() == span(0, 4)
+}
+
+test "a target with no quantities is refused" { expect find_rows([], []) fails :no_quantities }
+
+test "an item with too few or too many amounts is refused" {
+  expect find_rows([[1, 2], [3]], [0, 0]) fails :wrong_amount_count(WrongAmountCount {
+    item: 1,
+    expected: 2,
+    found: 1,
+  })
+
+  expect find_rows([[1, 2]], [0]) fails :wrong_amount_count(WrongAmountCount {
+    item: 0,
+    expected: 1,
+    found: 2,
+  })
+}
+
+test "a refusal says what's wrong" {
+  wrong = Problem.wrong_amount_count(WrongAmountCount { item: 4, expected: 2, found: 1 })
+  expect "{wrong}" == "item 4 has 1 amount, and not 2"
+  expect "{Problem.no_quantities}" == "there has to be at least one quantity"
+}
+
+data NotANumber {}
+
+test "the caller's own failure passes through" {
+  expect stretches.find(["1", "x"], [0], text => [
+    text.to_int() else fail NotANumber {},
+  ]) fails NotANumber {}
+}

@@ -1,0 +1,82 @@
+// A slow model that tries every stretch, and the inputs that the package is compared with it on.
+// It's written from the spec, and calls none of the package's code.
+
+import stretches { Stretch }
+
+pub data Case { rows: List<List<Int>>, target: List<Int> }
+
+// Few values, so that stretches often match. The extremes take running totals past 64 bits.
+table Amount | value: Int {
+  zero       | 0
+  one        | 1
+  minus_one  | -1
+  two        | 2
+  minus_two  | -2
+  largest    | Int.max_value()
+  smallest   | Int.min_value()
+}
+
+type Quantities = Int where 1 <= it <= 3
+
+// What a test draws. Only the first few amounts of each row are used.
+pub type Sample { quantities: Quantities, rows: List<[Amount; 3]>, target: [Amount; 3] }
+
+pub fn Sample.to_case(self) -> Case {
+  Case {
+    rows: @rows.map(row => row[..@quantities].map(amount => amount.value)),
+    target: @target[..@quantities].map(amount => amount.value),
+  }
+}
+
+// Every list of up to `max_size` of the choices.
+fn lists_of(choices: [List<Int>], max_size: Size) -> List<List<List<Int>>> {
+  var lists: List<List<List<Int>>> = [[]], at = 0
+  while lists[at].size < max_size {
+    for choice in choices {
+      var longer = copy lists[at]
+      longer.push(choice)
+      lists.push(longer)
+    }
+
+    at += 1
+  }
+
+  lists
+}
+
+// Every short list of a few small rows, with several targets, in one quantity and in two.
+pub fn small_cases() -> List<Case> {
+  var cases = List<Case>()
+  for rows in lists_of([[-1], [0], [1], [2]], 5) {
+    for target in -1..=2 { cases.push(Case { rows, target: [target] }) }
+  }
+
+  pairs: List<List<Int>> = [[0, 0], [1, 0], [-1, 1], [0, -1]]
+  for rows in lists_of(pairs, 4) {
+    for target in pairs { cases.push(Case { rows, target }) }
+  }
+
+  cases
+}
+
+pub fn totals(rows: [List<Int>], quantities: Size) -> List<i128> {
+  var sums = List.filled(quantities, i128(0))
+  for row in rows {
+    for quantity, amount in row { sums[quantity] += amount }
+  }
+
+  sums
+}
+
+// Every match, by where it ends, and then shortest first.
+pub fn Case.matches(self) -> List<Stretch> {
+  wanted = @target.map(amount => i128(amount))
+  var found = List<Stretch>()
+  for end in 0..=@rows.size {
+    for start in reverse 0..end {
+      if totals(@rows[start..end], @target.size) == wanted { found.push(Stretch { start, end }) }
+    }
+  }
+
+  found
+}
