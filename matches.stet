@@ -1,6 +1,7 @@
 // Answers questions about the stretches that reach a target.
 
 import ./index { Index }
+import ./listing { Listing }
 import ./stretch { Stretch, reaches }
 
 // The stretches of one list that reach one target. It doesn't hold on to the list.
@@ -11,6 +12,14 @@ internal fn Matches.of(take index: Index) -> Matches { Matches { index } }
 // The items from `start` up to `end` are a match.
 pub spec fn Matches.has(self, start: Int, end: Int) -> Bool {
   reaches(@index.rows, @index.target, start, end)
+}
+
+// Goes through every match, in order of where they end, and then shortest first. There can be about
+// n² / 2 of them, so each is only worked out when it's asked for.
+pub fn Matches.iter(self) -> Listing {
+  claim every start: Int, end: Int { result.will_yield(start, end) == @has(start, end) }
+
+  Listing.of(@index)
 }
 
 // The match with the fewest items. Of several that tie, it's the earliest.

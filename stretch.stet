@@ -25,3 +25,12 @@ pub spec fn cancels(rows: [List<Int>], quantities: Int, start: Int, end: Int) ->
   0 <= start < end <= rows.size
     and every quantity in 0..quantities { total(rows[start..end], quantity) == 0 }
 }
+
+// Two starts reach the target at the same end exactly when the rows between them cancel.
+pub proof fn starts_differ_by_nothing(rows: [List<Int>], target: [Int], start: Int, end: Int) {
+  require reaches(rows, target, start, end)
+
+  claim every earlier in 0..start {
+    reaches(rows, target, earlier, end) == cancels(rows, target.size, earlier, start)
+  }
+}

@@ -4,11 +4,13 @@
 pub module
 
 import ./index
+import ./listing
 import ./matches
 import ./stretch
 
 pub type Stretch = stretch.Stretch
 pub type Matches = matches.Matches
+pub type Listing = listing.Listing
 pub type Problem = index.Problem
 pub type WrongAmountCount = index.WrongAmountCount
 

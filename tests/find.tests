@@ -14,6 +14,7 @@ fn span(start: Size, end: Size) -> Stretch { Stretch { start, end } }
 fn expect_agrees_with_model(case: Case) {
   found = find_rows(case.rows, case.target)
   expected = case.matches()
+  expect found.iter().list() == expected
   expect found.shortest() == expected.min_by(one => (one.end - one.start, one.start))
 }
 
@@ -23,6 +24,19 @@ test "agrees with the model on every small case" {
 
 test "agrees with the model on generated cases" (sample: Sample) {
   expect_agrees_with_model(sample.to_case())
+}
+
+test "matches are listed by where they end, and then shortest first" {
+  expect find([3, -3, 3, 0], 3).iter().list()
+    == [span(0, 1), span(2, 3), span(0, 3), span(2, 4), span(0, 4)]
+}
+
+test "a listing that has ended stays ended" {
+  found = find([7], 7)
+  var listing = found.iter()
+  expect listing.next() == span(0, 1)
+  expect listing.next() is none
+  expect listing.next() is none
 }
 
 test "the shortest match may have negative amounts" {

@@ -1,0 +1,61 @@
+// Lists the matches one at a time, by following an Index's links.
+
+import ./index { Index }
+import ./stretch { Stretch, reaches, starts_differ_by_nothing }
+
+// An iterator over matches. `start` is that of the next match at `end`, if any is left there.
+pub type Listing { index: read Index, end: Size, start: Size? }
+  claim @end <= @index.rows.size
+  claim if @start is some(start) { reaches(@index.rows, @index.target, start, @end) }
+
+internal fn Listing.of(index: read Index) -> Listing {
+  claim every start: Int, end: Int {
+    result.will_yield(start, end) == reaches(index.rows, index.target, start, end)
+  }
+
+  Listing { index, end: 0, start: none }
+}
+
+// The stretch from `start` to `end` is a match that hasn't been yielded yet.
+pub spec fn Listing.will_yield(self, start: Int, end: Int) -> Bool {
+  reaches(@index.rows, @index.target, start, end)
+    and (end > @end or (end == @end and @start is some(next) and start <= next))
+}
+
+pub Listing is Iterator {
+  fn next(edit self) -> Stretch? { @next() }
+}
+
+pub fn Listing.next(edit self) -> Stretch? {
+  // It only yields matches, yields none of them twice, and leaves none out.
+  claim if result is some(found) { (old self).will_yield(found.start, found.end) }
+  claim every start: Int, end: Int {
+    (old self).will_yield(start, end)
+      == (@will_yield(start, end)
+        or (result is some(found) and found.start == start and found.end == end))
+  }
+
+  claim if result is some(found) { not @will_yield(found.start, found.end) }
+  claim if result is none {
+    every start: Int, end: Int { not (old self).will_yield(start, end) }
+  }
+
+  loop {
+    invariant identical(@index, old @index)
+    invariant every start: Int, end: Int {
+      @will_yield(start, end) == (old self).will_yield(start, end)
+    }
+
+    decreases @index.nearest_start.size - @end
+
+    if @start is some(start) {
+      proof starts_differ_by_nothing(@index.rows, @index.target, start, @end)
+      @start = @index.previous_equal[start]
+      return Stretch { start, end: @end }
+    }
+
+    if @end + 1 == @index.nearest_start.size { return none }
+    @end += 1
+    @start = @index.nearest_start[@end]
+  }
+}
