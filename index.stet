@@ -5,6 +5,7 @@
 // the previous boundary that has the same running totals. Following the second link from the first
 // visits every start that matches.
 
+import ./counting { cancels_at }
 import ./stretch { cancels, reaches, total }
 
 // Why a list or a target was refused. `item` is a position in the list.
@@ -44,6 +45,23 @@ pub type Index {
       if cancels(@rows, @target.size, start, end) { link is some(nearest) and start <= nearest }
     }
   }
+
+// For each boundary, the number of earlier ones that have the same running totals.
+pub fn Index.earlier_equal_counts(self) -> List<Size> {
+  claim result.size == @previous_equal.size
+  claim every end, count in result { count == cancels_at(@rows, @target.size, end, end) }
+
+  var counts = List<Size>()
+  for boundary, link in @previous_equal {
+    invariant counts.size == boundary
+    invariant every end, count in counts { count == cancels_at(@rows, @target.size, end, end) }
+
+    proof counting.cancels_by_link(@rows, @target.size, boundary, link)
+    counts.push(if link is some(previous) { counts[previous] + 1 } else { 0 })
+  }
+
+  counts
+}
 
 // Builds an Index one row at a time, so that the rows never have to be stored.
 //

@@ -1,5 +1,6 @@
 // Lists the matches one at a time, by following an Index's links.
 
+import ./counting { matches_at, matches_before, matches_by_link }
 import ./index { Index }
 import ./stretch { Stretch, reaches, starts_differ_by_nothing }
 
@@ -13,6 +14,8 @@ internal fn Listing.of(index: read Index) -> Listing {
     result.will_yield(start, end) == reaches(index.rows, index.target, start, end)
   }
 
+  claim result.left() == matches_before(index.rows, index.target, index.rows.size + 1)
+
   Listing { index, end: 0, start: none }
 }
 
@@ -20,6 +23,19 @@ internal fn Listing.of(index: read Index) -> Listing {
 pub spec fn Listing.will_yield(self, start: Int, end: Int) -> Bool {
   reaches(@index.rows, @index.target, start, end)
     and (end > @end or (end == @end and @start is some(next) and start <= next))
+}
+
+// The number of matches that haven't been yielded yet.
+pub spec fn Listing.left(self) -> Int {
+  here = if @start is some(next) {
+    matches_at(@index.rows, @index.target, @end, next + 1)
+  } else {
+    0
+  }
+
+  here
+    + matches_before(@index.rows, @index.target, @index.rows.size + 1)
+    - matches_before(@index.rows, @index.target, @end + 1)
 }
 
 pub Listing is Iterator {
@@ -40,7 +56,10 @@ pub fn Listing.next(edit self) -> Stretch? {
     every start: Int, end: Int { not (old self).will_yield(start, end) }
   }
 
+  claim if result is none { (old self).left() == 0 } else { @left() == (old self).left() - 1 }
+
   loop {
+    invariant @left() == (old self).left()
     invariant identical(@index, old @index)
     invariant every start: Int, end: Int {
       @will_yield(start, end) == (old self).will_yield(start, end)
@@ -50,12 +69,15 @@ pub fn Listing.next(edit self) -> Stretch? {
 
     if @start is some(start) {
       proof starts_differ_by_nothing(@index.rows, @index.target, start, @end)
+      proof matches_by_link(@index.rows, @index.target, @end, start + 1, start)
       @start = @index.previous_equal[start]
+      proof matches_by_link(@index.rows, @index.target, @end, start, @start)
       return Stretch { start, end: @end }
     }
 
     if @end + 1 == @index.nearest_start.size { return none }
     @end += 1
     @start = @index.nearest_start[@end]
+    proof matches_by_link(@index.rows, @index.target, @end, @end, @start)
   }
 }

@@ -1,5 +1,6 @@
 // Answers questions about the stretches that reach a target.
 
+import ./counting { matches_before }
 import ./index { Index }
 import ./listing { Listing }
 import ./stretch { Stretch, reaches }
@@ -14,10 +15,32 @@ pub spec fn Matches.has(self, start: Int, end: Int) -> Bool {
   reaches(@index.rows, @index.target, start, end)
 }
 
+// The number of pairs of a start and an end that are a match.
+pub spec fn Matches.exact_count(self) -> Int {
+  matches_before(@index.rows, @index.target, @index.rows.size + 1)
+}
+
+// The number of matches, including those that overlap. It doesn't have to list them.
+pub fn Matches.count(self) -> Int {
+  claim result == @exact_count()
+
+  repeats = @index.earlier_equal_counts()
+  var count = 0
+  for end, link in @index.nearest_start {
+    invariant count == matches_before(@index.rows, @index.target, end)
+
+    proof counting.matches_by_link(@index.rows, @index.target, end, end, link)
+    if link is some(start) { count += repeats[start] + 1 }
+  }
+
+  count
+}
+
 // Goes through every match, in order of where they end, and then shortest first. There can be about
 // n² / 2 of them, so each is only worked out when it's asked for.
 pub fn Matches.iter(self) -> Listing {
   claim every start: Int, end: Int { result.will_yield(start, end) == @has(start, end) }
+  claim result.left() == @exact_count()
 
   Listing.of(@index)
 }

@@ -15,6 +15,7 @@ fn expect_agrees_with_model(case: Case) {
   found = find_rows(case.rows, case.target)
   expected = case.matches()
   expect found.iter().list() == expected
+  expect found.count() == expected.size
   expect found.shortest() == expected.min_by(one => (one.end - one.start, one.start))
 }
 
@@ -37,6 +38,10 @@ test "a listing that has ended stays ended" {
   expect listing.next() == span(0, 1)
   expect listing.next() is none
   expect listing.next() is none
+}
+
+test "five billion matches are counted without being listed" {
+  expect find(List.filled(100_000, 0), 0).count() == 5_000_050_000
 }
 
 test "the shortest match may have negative amounts" {
