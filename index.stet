@@ -63,6 +63,27 @@ pub fn Index.earlier_equal_counts(self) -> List<Size> {
   counts
 }
 
+// For each boundary, the first one that has the same running totals, which may be itself.
+pub fn Index.first_equal_boundaries(self) -> List<Size> {
+  claim result.size == @previous_equal.size
+  claim every boundary, first in result { is_first_equal(@rows, @target.size, first, boundary) }
+
+  var firsts = List<Size>()
+  for boundary, link in @previous_equal {
+    invariant firsts.size == boundary
+    invariant every earlier, first in firsts { is_first_equal(@rows, @target.size, first, earlier) }
+
+    firsts.push(if link is some(previous) { firsts[previous] } else { boundary })
+  }
+
+  firsts
+}
+
+pub spec fn is_first_equal(rows: [List<Int>], quantities: Int, first: Int, boundary: Int) -> Bool {
+  (first == boundary or cancels(rows, quantities, first, boundary))
+    and every start in 0..first { not cancels(rows, quantities, start, boundary) }
+}
+
 // Builds an Index one row at a time, so that the rows never have to be stored.
 //
 // Running totals are i128s, which no list of Ints can overflow.

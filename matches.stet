@@ -71,7 +71,40 @@ pub fn Matches.shortest(self) -> Stretch? {
   best
 }
 
+// The match with the most items. Of several that tie, it's the earliest.
+pub fn Matches.longest(self) -> Stretch? {
+  claim if result is some(best) { @has(best.start, best.end) }
+  claim every start: Int, end: Int {
+    if @has(start, end) {
+      result is some(best) and is_longer_or_earlier(best, start, end)
+    }
+  }
+
+  firsts = @index.first_equal_boundaries()
+  var best: Stretch? = none
+  for end, link in @index.nearest_start {
+    invariant if best is some(known) { @has(known.start, known.end) and known.end < end }
+    invariant every start: Int, earlier: Int {
+      if earlier < end and @has(start, earlier) {
+        best is some(known) and is_longer_or_earlier(known, start, earlier)
+      }
+    }
+
+    nearest = link else continue
+    proof stretch.starts_differ_by_nothing(@index.rows, @index.target, nearest, end)
+    start = firsts[nearest]
+    if best is some(known) and known.size() >= end - start { continue }
+    best = Stretch { start, end }
+  }
+
+  best
+}
+
 // `best` is shorter than the stretch from `start` to `end`, or else as long and no later.
 spec fn is_shorter_or_earlier(best: Stretch, start: Int, end: Int) -> Bool {
   best.end - best.start < end - start or (best.end - best.start == end - start and best.end <= end)
+}
+
+spec fn is_longer_or_earlier(best: Stretch, start: Int, end: Int) -> Bool {
+  best.end - best.start > end - start or (best.end - best.start == end - start and best.end <= end)
 }

@@ -16,6 +16,7 @@ fn expect_agrees_with_model(case: Case) {
   expected = case.matches()
   expect found.iter().list() == expected
   expect found.count() == expected.size
+  expect found.longest() == expected.min_by(one => (one.start - one.end, one.start))
   expect found.shortest() == expected.min_by(one => (one.end - one.start, one.start))
 }
 
@@ -46,6 +47,21 @@ test "five billion matches are counted without being listed" {
 
 test "the shortest match may have negative amounts" {
   expect find([1, 1, 1, 1, 9, -5], 4).shortest() == span(4, 6)
+}
+
+test "the longest stretch with equal numbers of each outcome" {
+  found = stretches.find("wwwldlwdll".bytes, [0, 0], outcome => match outcome {
+    'w' => [1, 1]
+    'l' => [-1, 0]
+    else => [0, -1]
+  })
+
+  expect found.longest() == span(2, 8)
+}
+
+test "of matches that tie, the earliest is chosen" {
+  found = find([2, 2, 9, 1, 3], 4)
+  expect found.longest() == span(0, 2) and found.shortest() == span(0, 2)
 }
 
 test "an empty stretch doesn't reach zero" {
