@@ -3,7 +3,7 @@
 import ./counting { matches_before }
 import ./index { Index }
 import ./listing { Listing }
-import ./stretch { Stretch, reaches }
+import ./stretch { Stretch, are_in_order, reaches }
 
 // The stretches of one list that reach one target. It doesn't hold on to the list.
 pub type Matches { index: Index }
@@ -98,6 +98,69 @@ pub fn Matches.longest(self) -> Stretch? {
   }
 
   best
+}
+
+// As many matches as can be chosen with no item in two of them, from first to last. Each ends as
+// early as it can, and is then as short as it can be.
+pub fn Matches.most_disjoint(self) -> List<Stretch> {
+  claim @are_disjoint_matches(result)
+  claim every other: List<Stretch> {
+    if @are_disjoint_matches(other) { other.size <= result.size }
+  }
+
+  var chosen = List<Stretch>(), free_from: Size = 0
+  for end, link in @index.nearest_start {
+    invariant @are_disjoint_matches(chosen) and free_from == end_of_first(chosen, chosen.size)
+    invariant every one in chosen { one.end < end }
+    invariant @ends_earliest(chosen, end)
+
+    if link is some(start) and start >= free_from {
+      chosen.push(Stretch { start, end })
+      free_from = end
+    }
+  }
+
+  prove every other: List<Stretch> {
+    if @are_disjoint_matches(other) { other.size <= chosen.size }
+  } by {
+    stays_ahead(self, chosen, other)
+  }
+
+  chosen
+}
+
+// These are all matches, in order, and no item is in two of them.
+pub spec fn Matches.are_disjoint_matches(self, stretches: [Stretch]) -> Bool {
+  are_in_order(stretches) and every one in stretches { @has(one.start, one.end) }
+}
+
+// Where the first `count` stretches end.
+spec fn end_of_first(stretches: [Stretch], count: Int) -> Int {
+  if 0 < count <= stretches.size { stretches[count - 1].end } else { 0 }
+}
+
+// Of the matches that end before `limit`, none could follow the first few that were chosen and end
+// sooner than the one that does.
+spec fn Matches.ends_earliest(self, chosen: [Stretch], limit: Int) -> Bool {
+  every count in 0..chosen.size + 1 {
+    every start: Int, end: Int {
+      if end_of_first(chosen, count) <= start and end < limit and @has(start, end) {
+        count < chosen.size and chosen[count].end <= end
+      }
+    }
+  }
+}
+
+// The nth stretch that's chosen never ends after the nth of any other choice, so there is one.
+proof fn stays_ahead(found: Matches, chosen: [Stretch], other: [Stretch]) {
+  require found.ends_earliest(chosen, found.index.rows.size + 1)
+  require found.are_disjoint_matches(other)
+
+  claim other.size <= chosen.size
+
+  prove every count in 0..other.size + 1 {
+    count <= chosen.size and end_of_first(chosen, count) <= end_of_first(other, count)
+  }
 }
 
 // `best` is shorter than the stretch from `start` to `end`, or else as long and no later.

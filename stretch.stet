@@ -9,6 +9,11 @@ pub data Stretch { start: Size, end: Size } where start < end
 // The number of items in the stretch.
 pub fn Stretch.size(self) -> Size { @end - @start }
 
+// Each stretch ends before the next one starts, or just where it does.
+pub spec fn are_in_order(stretches: [Stretch]) -> Bool {
+  every at in 1..stretches.size { stretches[at - 1].end <= stretches[at].start }
+}
+
 // The exact sum of one quantity. Rows that lack it are refused before they get here.
 pub spec fn total(rows: [List<Int>], quantity: Int) -> Int {
   rows.sum(row => row.get(quantity) else 0)

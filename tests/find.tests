@@ -18,6 +18,11 @@ fn expect_agrees_with_model(case: Case) {
   expect found.count() == expected.size
   expect found.longest() == expected.min_by(one => (one.start - one.end, one.start))
   expect found.shortest() == expected.min_by(one => (one.end - one.start, one.start))
+
+  chosen = found.most_disjoint()
+  expect chosen.size == model.most_disjoint_count(expected, case.rows.size)
+  expect chosen.all(one => expected.has(one))
+  for at in 1..chosen.size { expect chosen[at - 1].end <= chosen[at].start }
 }
 
 test "agrees with the model on every small case" {
@@ -62,6 +67,15 @@ test "the longest stretch with equal numbers of each outcome" {
 test "of matches that tie, the earliest is chosen" {
   found = find([2, 2, 9, 1, 3], 4)
   expect found.longest() == span(0, 2) and found.shortest() == span(0, 2)
+}
+
+test "the most that don't overlap may touch, and needn't include the shortest" {
+  expect find([1, 1, 5, 2, 2, 3], 7).most_disjoint() == [span(0, 3), span(3, 6)]
+  expect find([1, 1, 5, 2, 2, 3], 7).shortest() == span(2, 4)
+}
+
+test "each of the most that don't overlap is as short as it can be" {
+  expect find([0, 4, 0, 0, 4], 4).most_disjoint() == [span(1, 2), span(4, 5)]
 }
 
 test "an empty stretch doesn't reach zero" {

@@ -80,3 +80,15 @@ pub fn Case.matches(self) -> List<Stretch> {
 
   found
 }
+
+// The most of these stretches that can be chosen without overlapping, in a list of `size` items.
+pub fn most_disjoint_count(stretches: [Stretch], size: Size) -> Int {
+  var most_from = List.filled(size + 1, 0)
+  for at in reverse 0..size {
+    for one in stretches {
+      if one.start >= at { most_from[at] = max(most_from[at], 1 + most_from[one.end]) }
+    }
+  }
+
+  most_from[0]
+}
