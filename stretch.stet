@@ -14,6 +14,14 @@ pub spec fn are_in_order(stretches: [Stretch]) -> Bool {
   every at in 1..stretches.size { stretches[at - 1].end <= stretches[at].start }
 }
 
+// The items before `limit` that are in the gaps between the stretches, or at either end.
+pub spec fn outside<T: Exact>(items: [T], stretches: [Stretch], limit: Int) -> [T] {
+  if not 0 <= limit <= items.size { return [] }
+  last = stretches.last() else return items[..limit]
+  if last.end > limit { return [] }
+  outside(items, stretches[..stretches.size - 1], last.start) + items[last.end..limit]
+}
+
 // The exact sum of one quantity. Rows that lack it are refused before they get here.
 pub spec fn total(rows: [List<Int>], quantity: Int) -> Int {
   rows.sum(row => row.get(quantity) else 0)

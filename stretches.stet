@@ -6,7 +6,7 @@ pub module
 import ./index
 import ./listing
 import ./matches
-import ./stretch
+import ./stretch { outside, reaches }
 
 pub type Stretch = stretch.Stretch
 pub type Matches = matches.Matches
@@ -22,7 +22,7 @@ pub fn find<T, E>(items: [T], target: [Int], amounts_of: fn(T) -> List<Int> fail
     fails Problem | E {
   claim if succeeds {
     every start: Int, end: Int {
-      result.has(start, end) == stretch.reaches(items.map(amounts_of), target, start, end)
+      result.has(start, end) == reaches(items.map(amounts_of), target, start, end)
     }
   }
 
@@ -34,4 +34,27 @@ pub fn find<T, E>(items: [T], target: [Int], amounts_of: fn(T) -> List<Int> fail
   }
 
   Matches.of(builder.finish())
+}
+
+// The items that aren't in any of the stretches, in their order.
+//
+// The stretches have to be inside the list, in order, and not overlap, as those from
+// `most_disjoint` are. It panics if they aren't.
+pub fn cut_out<T: Copy>(items: [T], stretches: [Stretch]) -> List<T> {
+  require every one in stretches { one.end <= items.size }
+  require every at in 1..stretches.size { stretches[at - 1].end <= stretches[at].start }
+
+  claim identical(result, outside(items, stretches, items.size))
+
+  var kept = List<T>(), gap_start: Size = 0
+  for at, one in stretches {
+    invariant gap_start == if at == 0 { 0 } else { stretches[at - 1].end }
+    invariant identical(kept, outside(items, stretches[..at], gap_start))
+
+    kept.extend(items[gap_start..one.start])
+    gap_start = one.end
+  }
+
+  kept.extend(items[gap_start..])
+  kept
 }
