@@ -3,6 +3,7 @@
 
 pub module
 
+import ./canceling { is_best_cancellation }
 import ./index
 import ./listing
 import ./matches
@@ -57,4 +58,39 @@ pub fn cut_out<T: Copy>(items: [T], stretches: [Stretch]) -> List<T> {
 
   kept.extend(items[gap_start..])
   kept
+}
+
+// `removed` has the stretches that cancel, as positions in the original list, from first to last.
+// `remaining` has the other items, in their order.
+pub data Cancellation<T: Owned> { removed: List<Stretch>, remaining: List<T> }
+
+// Removes stretches that add up to zero in every quantity, so as to leave as few items as possible.
+// What remains has the same totals as `items`, and no stretch of it cancels.
+//
+// The first item decides how many quantities there are. `amounts_of` is called once for each item,
+// from first to last.
+pub fn cancel<T: Copy + Owned, E>(
+  items: [T],
+  amounts_of: fn(T) -> List<Int> fails E,
+) -> Cancellation<T> fails Problem | E {
+  claim if succeeds {
+    identical(result.remaining, outside(items, result.removed, items.size))
+  }
+
+  claim if succeeds and items.size > 0 {
+    is_best_cancellation(items.map(amounts_of), amounts_of(items[0]).size, result.removed)
+  }
+
+  first = items.first() else return Cancellation { removed: [], remaining: [] }
+  first_row = amounts_of(first)
+  var builder = index.Builder.new(List.filled(first_row.size, 0))
+  builder.add(first_row)
+  for at in 1..items.size {
+    invariant builder.target.size == first_row.size and builder.rows == items[..at].map(amounts_of)
+
+    builder.add(amounts_of(items[at]))
+  }
+
+  removed = canceling.self_canceling(builder.finish())
+  Cancellation { remaining: cut_out(items, removed), removed }
 }

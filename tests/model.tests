@@ -92,3 +92,19 @@ pub fn most_disjoint_count(stretches: [Stretch], size: Size) -> Int {
 
   most_from[0]
 }
+
+// The fewest rows that can be left by removing stretches that add up to zero.
+pub fn fewest_left(rows: [List<Int>], quantities: Size) -> Int {
+  zero = List.filled(quantities, i128(0))
+  var left_from = List.filled(rows.size + 1, 0)
+  for start in reverse 0..rows.size {
+    left_from[start] = left_from[start + 1] + 1
+    for end in start + 1..=rows.size {
+      if totals(rows[start..end], quantities) == zero {
+        left_from[start] = min(left_from[start], left_from[end])
+      }
+    }
+  }
+
+  left_from[0]
+}

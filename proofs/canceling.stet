@@ -1,0 +1,162 @@
+// Why the stretches that `self_canceling` chooses are the best ones.
+
+part of canceling
+
+// Where the stretch that's removed at `end` starts, or none if the row before `end` stays.
+spec fn cut_at(index: Index, fewest: [Size], end: Int) -> Size? {
+  if not (0 < end < fewest.size and end < index.previous_equal.size) { return none }
+  start = try index.previous_equal[end]
+  if start < end and fewest[start] <= fewest[end - 1] { start } else { none }
+}
+
+spec fn follows_links(index: Index, fewest: [Size]) -> Bool {
+  fewest.size > 0 and fewest[0] == 0 and every end in 1..fewest.size {
+    fewest[end]
+      == if cut_at(index, fewest, end) is some(start) { fewest[start] } else { fewest[end - 1] + 1 }
+  }
+}
+
+// The stretches that would be removed if the list stopped at `end`.
+spec fn cuts(index: Index, fewest: [Size], end: Size) -> [Stretch] {
+  decreases end
+
+  if end == 0 { return [] }
+  start = cut_at(index, fewest, end) else return cuts(index, fewest, end - 1)
+  cuts(index, fewest, start) + [Stretch { start, end }]
+}
+
+// The rows that would then be left.
+spec fn left_at(index: Index, fewest: [Size], end: Int) -> [List<Int>] {
+  decreases end
+
+  if not 0 < end <= index.rows.size { return [] }
+  start =
+    cut_at(index, fewest, end) else return left_at(index, fewest, end - 1) + [index.rows[end - 1]]
+  left_at(index, fewest, start)
+}
+
+spec fn is_complete(index: Index, fewest: [Size]) -> Bool {
+  fewest.size == index.rows.size + 1 and follows_links(index, fewest)
+}
+
+proof fn cuts_cancel(index: Index, fewest: [Size], end: Size) {
+  require is_complete(index, fewest), end < fewest.size
+  decreases end
+
+  claim all_cancel(index.rows, index.target.size, cuts(index, fewest, end))
+  claim every one in cuts(index, fewest, end) { one.end <= end }
+  claim outside(index.rows, cuts(index, fewest, end), end) == left_at(index, fewest, end)
+
+  if end > 0 {
+    cuts_cancel(index, fewest, cut_at(index, fewest, end) else (end - 1))
+  }
+}
+
+proof fn left_keeps_totals(index: Index, fewest: [Size], end: Int) {
+  require is_complete(index, fewest), 0 <= end < fewest.size
+  decreases end
+
+  claim left_at(index, fewest, end).size == fewest[end]
+  claim every quantity in 0..index.target.size {
+    total(left_at(index, fewest, end), quantity) == total(index.rows[..end], quantity)
+  }
+
+  if end > 0 {
+    left_keeps_totals(index, fewest, cut_at(index, fewest, end) else (end - 1))
+  }
+}
+
+// Removing any stretch that cancels, and not just the shortest, is no better than what's chosen.
+proof fn no_cut_is_better(index: Index, fewest: [Size], start: Int, end: Int) {
+  require is_complete(index, fewest), cancels(index.rows, index.target.size, start, end)
+  decreases end
+
+  claim fewest[end] <= fewest[start]
+
+  if index.previous_equal[end] is some(previous) and start < previous {
+    no_cut_is_better(index, fewest, start, previous)
+  }
+}
+
+proof fn no_choice_is_better(index: Index, fewest: [Size], other: [Stretch], limit: Int) {
+  require is_complete(index, fewest), 0 <= limit < fewest.size
+  require all_cancel(index.rows, index.target.size, other)
+  require if other.last() is some(last) { last.end <= limit }
+  decreases other.size
+
+  claim fewest[limit] <= outside(index.rows, other, limit).size
+
+  if other.last() is some(last) {
+    no_choice_is_better(index, fewest, other[..other.size - 1], last.start)
+    no_cut_is_better(index, fewest, last.start, last.end)
+    prove every at in last.end..limit + 1 { fewest[at] <= fewest[last.end] + at - last.end }
+  } else {
+    prove every at in 0..limit + 1 { fewest[at] <= at }
+  }
+}
+
+// The boundary at which just the first `count` of the rows in `left_at(end)` had been left.
+spec fn boundary_of(index: Index, fewest: [Size], end: Int, count: Int) -> Int {
+  decreases end
+
+  if not 0 < end < fewest.size or fewest[end] <= count { return end }
+  boundary_of(index, fewest, cut_at(index, fewest, end) else (end - 1), count)
+}
+
+proof fn left_grows(index: Index, fewest: [Size], end: Int, count: Int) {
+  require is_complete(index, fewest), 0 <= end < fewest.size, 0 <= count <= fewest[end]
+  decreases end
+
+  spec boundary = boundary_of(index, fewest, end, count)
+  claim 0 <= boundary <= end and fewest[boundary] == count
+  claim left_at(index, fewest, boundary).is_prefix_of(left_at(index, fewest, end))
+
+  if fewest[end] > count {
+    left_grows(index, fewest, cut_at(index, fewest, end) else (end - 1), count)
+  }
+}
+
+// If some of what's left canceled, so would the rows that span it, and removing those is better.
+proof fn nothing_left_cancels(index: Index, fewest: [Size], start: Int, end: Int) {
+  require is_complete(index, fewest)
+
+  spec left = left_at(index, fewest, index.rows.size)
+  claim not cancels(left, index.target.size, start, end)
+
+  left_keeps_totals(index, fewest, index.rows.size)
+  if cancels(left, index.target.size, start, end) {
+    spec last = boundary_of(index, fewest, index.rows.size, end)
+    left_grows(index, fewest, index.rows.size, end)
+    spec first = boundary_of(index, fewest, last, start)
+    left_grows(index, fewest, last, start)
+    left_keeps_totals(index, fewest, first)
+    left_keeps_totals(index, fewest, last)
+    prove left_at(index, fewest, last) == left[..end]
+    prove left_at(index, fewest, first) == left[..start]
+    prove cancels(index.rows, index.target.size, first, last)
+    no_cut_is_better(index, fewest, first, last)
+  }
+}
+
+proof fn cuts_are_best(index: Index, fewest: [Size]) {
+  require is_complete(index, fewest)
+
+  claim is_best_cancellation(index.rows, index.target.size, cuts(index, fewest, fewest.size - 1))
+
+  spec size = index.rows.size
+  cuts_cancel(index, fewest, fewest.size - 1)
+  left_keeps_totals(index, fewest, size)
+  prove every start: Int, end: Int {
+    not cancels(left_at(index, fewest, size), index.target.size, start, end)
+  } by {
+    nothing_left_cancels(index, fewest, start, end)
+  }
+
+  prove every other: List<Stretch> {
+    if all_cancel(index.rows, index.target.size, other) {
+      fewest[size] <= outside(index.rows, other, size).size
+    }
+  } by {
+    no_choice_is_better(index, fewest, other, size)
+  }
+}

@@ -1,0 +1,88 @@
+import stretches { Cancellation, Stretch, WrongAmountCount }
+import ./model { Case, Sample }
+
+fn cancel(amounts: [Int]) -> Cancellation<Int> { stretches.cancel(amounts, amount => [amount]) }
+
+fn cancel_rows(rows: [List<Int>]) -> Cancellation<List<Int>> { stretches.cancel(rows, row => row) }
+
+fn expect_keeps_the_rules(rows: [List<Int>], quantities: Size) {
+  zero = List.filled(quantities, 0)
+  positions = List.filled_by(rows.size, at => at)
+  outcome = stretches.cancel(positions, at => rows[at])
+  left = outcome.remaining.map(at => rows[at])
+
+  expect model.totals(left, quantities) == model.totals(rows, quantities)
+  expect Case { rows: left, target: zero }.matches().is_empty()
+  expect left.size == model.fewest_left(rows, quantities)
+
+  canceling = Case { rows, target: zero }.matches()
+  expect outcome.removed.all(one => canceling.has(one))
+  for at in 1..outcome.removed.size {
+    expect outcome.removed[at - 1].end <= outcome.removed[at].start
+  }
+
+  expect outcome.remaining
+    == positions.filter(at => not outcome.removed.any(one => one.start <= at < one.end))
+}
+
+test "keeps the rules on every small case" {
+  for case in model.small_cases() {
+    if case.target.all(amount => amount == 0) {
+      expect_keeps_the_rules(case.rows, case.target.size)
+    }
+  }
+}
+
+test "keeps the rules on generated cases" (sample: Sample) {
+  case = sample.to_case()
+  expect_keeps_the_rules(case.rows, case.target.size)
+}
+
+test "a stretch goes along with those that are nested in it" {
+  expect cancel([9, 5, 3, -3, -5, 1])
+    == Cancellation { removed: [Stretch { start: 1, end: 5 }], remaining: [9, 1] }
+}
+
+test "stretches that touch are reported separately" {
+  expect cancel([5, -5, 0, 3, -3]).removed
+    == [Stretch { start: 0, end: 2 }, Stretch { start: 2, end: 3 }, Stretch { start: 3, end: 5 }]
+}
+
+test "of stretches that overlap, the one that explains more is removed" {
+  expect cancel([5, -5, 1, 2, 2]).remaining == [5]
+}
+
+test "where they explain as much, the earlier one is removed" {
+  expect cancel([5, -5, 5]).removed == [Stretch { start: 0, end: 2 }]
+}
+
+test "a stretch stays unless every quantity cancels" {
+  expect cancel_rows([[5, 1], [-5, 0]]).remaining == [[5, 1], [-5, 0]]
+}
+
+test "amounts that would only cancel by wrapping stay" {
+  expect cancel([Int.min_value(), Int.min_value()]).removed.is_empty()
+}
+
+test "an empty list has nothing to remove" {
+  expect cancel([]) == Cancellation { removed: [], remaining: [] }
+}
+
+test "items have to have as many amounts as the first, and at least one" {
+  expect cancel_rows([[], []]) fails :no_quantities
+  expect cancel_rows([[1], [-1], [0, 0]]) fails :wrong_amount_count(WrongAmountCount {
+    item: 2,
+    expected: 1,
+    found: 2,
+  })
+}
+
+test "each item is mapped once, in order" {
+  var seen = List<Int>()
+  _ = stretches.cancel([4, 5, 6], item => {
+    seen.push(item)
+    [item]
+  })
+
+  expect seen == [4, 5, 6]
+}
