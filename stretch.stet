@@ -47,3 +47,19 @@ pub proof fn starts_differ_by_nothing(rows: [List<Int>], target: [Int], start: I
     reaches(rows, target, earlier, end) == cancels(rows, target.size, earlier, start)
   }
 }
+
+// A cut goes by position alone, so it leaves the same ones of a list's items and of their rows.
+pub proof fn cuts_by_position<T: Exact>(items: [T], stretches: [Stretch], limit: Int) {
+  decreases stretches.size
+
+  spec left = outside(items, stretches, limit)
+  spec positions = outside(range_list(0, items.size), stretches, limit)
+  claim left.size == positions.size
+  claim every at, position in positions {
+    0 <= position < items.size and identical(left[at], items[position])
+  }
+
+  if stretches.last() is some(last) {
+    cuts_by_position(items, stretches[..stretches.size - 1], last.start)
+  }
+}

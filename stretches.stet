@@ -21,6 +21,9 @@ pub type WrongAmountCount = index.WrongAmountCount
 // order. It's called once for each item, from first to last.
 pub fn find<T, E>(items: [T], target: [Int], amounts_of: fn(T) -> List<Int> fails E) -> Matches
     fails Problem | E {
+  claim succeeds
+    == (target.size > 0
+      and every item in items { amounts_of(item) returns row and row.size == target.size })
   claim if succeeds {
     every start: Int, end: Int {
       result.has(start, end) == reaches(items.map(amounts_of), target, start, end)
@@ -73,12 +76,21 @@ pub fn cancel<T: Copy + Owned, E>(
   items: [T],
   amounts_of: fn(T) -> List<Int> fails E,
 ) -> Cancellation<T> fails Problem | E {
+  claim succeeds == every item in items {
+    amounts_of(item) returns row
+      and amounts_of(items[0]) returns first
+      and row.size == first.size > 0
+  }
+
   claim if succeeds {
     identical(result.remaining, outside(items, result.removed, items.size))
   }
 
+  claim if succeeds and items.is_empty() { result.removed.is_empty() }
   claim if succeeds and items.size > 0 {
-    is_best_cancellation(items.map(amounts_of), amounts_of(items[0]).size, result.removed)
+    rows = items.map(amounts_of)
+    is_best_cancellation(rows, rows[0].size, result.removed)
+      and result.remaining.map(amounts_of) == outside(rows, result.removed, rows.size)
   }
 
   first = items.first() else return Cancellation { removed: [], remaining: [] }
@@ -91,6 +103,9 @@ pub fn cancel<T: Copy + Owned, E>(
     builder.add(amounts_of(items[at]))
   }
 
+  spec rows = builder.rows
   removed = canceling.self_canceling(builder.finish())
+  proof stretch.cuts_by_position(items, removed, items.size)
+  proof stretch.cuts_by_position(rows, removed, items.size)
   Cancellation { remaining: cut_out(items, removed), removed }
 }
