@@ -20,7 +20,8 @@ pub spec fn Matches.exact_count(self) -> Int {
   matches_before(@index.rows, @index.target, @index.rows.size + 1)
 }
 
-// The number of matches, including those that overlap. It doesn't have to list them.
+// The number of matches, including those that overlap. It doesn't have to list them. It panics if
+// that's too large for an Int, which takes at least 2^32 items.
 pub fn Matches.count(self) -> Int {
   claim result == @exact_count()
 
@@ -30,7 +31,8 @@ pub fn Matches.count(self) -> Int {
     invariant count == matches_before(@index.rows, @index.target, end)
 
     proof counting.matches_by_link(@index.rows, @index.target, end, end, link)
-    if link is some(start) { count += repeats[start] + 1 }
+    start = link else continue
+    count = count.checked_add(repeats[start] + 1) else panic("the count doesn't fit in an Int")
   }
 
   count

@@ -3,6 +3,8 @@
 
 pub module
 
+must only panic explicitly
+
 import ./canceling { is_best_cancellation }
 import ./index
 import ./listing
@@ -48,6 +50,14 @@ pub fn cut_out<T: Copy>(items: [T], stretches: [Stretch]) -> List<T> {
   require every one in stretches { one.end <= items.size }
   require every at in 1..stretches.size { stretches[at - 1].end <= stretches[at].start }
 
+  claim identical(result, outside(items, stretches, items.size))
+
+  items_outside(items, stretches)
+}
+
+fn items_outside<T: Copy>(items: [T], stretches: [Stretch]) -> List<T> {
+  proved require stretch.are_in_order(stretches)
+    and every one in stretches { one.end <= items.size }
   claim identical(result, outside(items, stretches, items.size))
 
   var kept = List<T>(), gap_start: Size = 0
@@ -107,5 +117,5 @@ pub fn cancel<T: Copy + Owned, E>(
   removed = canceling.self_canceling(builder.finish())
   proof stretch.cuts_by_position(items, removed, items.size)
   proof stretch.cuts_by_position(rows, removed, items.size)
-  Cancellation { remaining: cut_out(items, removed), removed }
+  Cancellation { remaining: items_outside(items, removed), removed }
 }
