@@ -1,3 +1,77 @@
 # stretches
 Finds, counts and cuts out consecutive stretches whose signed amounts reach an exact total, in one
 quantity or several at once.
+
+Add it to a Stet program with `stet add PATH_TO_THIS_FOLDER ledger/stretches`, and then:
+
+```stet
+import ledger/stretches
+
+data Entry { cents: Int, crates: Int }
+
+fn main() {
+  entries: List<Entry> = [
+    Entry { cents: 900, crates: 6 },
+    Entry { cents: 450, crates: 3 },
+    Entry { cents: -450, crates: -3 },
+    Entry { cents: 200, crates: 2 },
+    Entry { cents: -200, crates: 0 },
+  ]
+
+  // Map each item to its amounts, and give a target for each.
+  found = stretches.find(entries, [0], entry => [entry.cents])
+  Console.print("{found.count()} stretches cancel")  // 3 stretches cancel
+  if found.longest() is some(best) { Console.print("{best.start}..{best.end}") }  // 1..5
+
+  // With two quantities, both have to cancel.
+  outcome = stretches.cancel(entries, entry => [entry.cents, entry.crates])
+  Console.print("{outcome.remaining.map(entry => entry.cents)}")  // [900, 200, -200]
+}
+```
+
+demo/main.stet is a longer program, which also finds the longest stretch with equal numbers of each
+outcome.
+
+## Calls
+A `Stretch` stands for `items[start..end]`. Its `size()` is at least 1.
+
+| Call | What it returns |
+|-|-|
+| `find(items, target, amounts_of)` | The `Matches`: the stretches whose amounts add up to `target`. |
+| `found.count()` | How many there are, including those that overlap. |
+| `found.iter()` | Each of them as it's asked for, by where they end and then shortest first. |
+| `found.longest()`, `found.shortest()` | That match, or none. A tie goes to the earliest. |
+| `found.most_disjoint()` | As many matches as can be chosen without sharing an item, in order. |
+| `cancel(items, amounts_of)` | The zero-sum stretches that it `removed`, and the items `remaining`. It leaves as few as it can. |
+| `cut_out(items, stretches)` | The items that are in none of the stretches. It panics unless those are in order, inside the list and don't overlap, as `most_disjoint`'s are. |
+
+An amount can be any Int, and totals are exact even beyond 64 bits. `find` and `cancel` fail with a
+`Problem` if there are no quantities, or if an item has a different number of amounts than the
+target (for `cancel`, than the first item). If `amounts_of` fails, they pass that failure on.
+
+Time and memory grow in proportion to the number of amounts, and listing adds a constant time for
+each match. Five million items with three quantities took under two seconds to index or to cancel,
+and at most about 120 bytes each.
+
+## What's proved
+- Every stretch that's returned is nonempty and meets the target exactly in every quantity.
+- Listing yields every match once, and the count equals the number that it yields.
+- `longest` and `shortest` return the longest and the shortest match, the earliest if several tie,
+  and return none only if there's no match.
+- `most_disjoint`'s stretches share no item, and no larger set of matches does that.
+- `cancel` keeps the list's totals, and keeps the remaining items in order. No stretch of what
+  remains cancels, and no other set of separate zero-sum stretches would leave fewer items.
+- `cut_out` returns just the items outside the stretches, in order.
+- `find` and `cancel` fail in the cases above, and in no others.
+
+The proofs cover any number of quantities. `find`, `cancel` and `cut_out` are generic, and are proved
+for Int items with any `amounts_of` that has no effects. The code behind them only sees the amounts.
+
+## What's only tested, or checked at run time
+The tests compare all the answers with a model that tries every stretch. Only they cover other types
+of item, the order of the listing, which of several equally good answers `most_disjoint` and
+`cancel` give, and what a `Problem` says.
+
+`cut_out`'s conditions are checked on every call. So is overflow, which would panic and never wrap.
+Running totals have 128 bits, which no list can overflow, and the count fits in an Int for any list
+of fewer than 2^32 items. The index holds up to 2^32 - 1 different running totals.
