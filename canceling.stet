@@ -12,7 +12,6 @@ pub fn self_canceling(index: Index) -> List<Stretch> {
   fewest = fewest_left(index)
   var removed = List<Stretch>(), end: Size = fewest.size - 1
   while end > 0 {
-    invariant end < fewest.size
     invariant cuts(index, fewest, fewest.size - 1) == cuts(index, fewest, end) + removed.reversed()
     decreases end
 

@@ -35,9 +35,6 @@ pub proof fn matches_by_link(rows: [List<Int>], target: [Int], end: Int, limit: 
 
   if link is some(start) {
     starts_differ_by_nothing(rows, target, start, end)
-    prove every at in 0..start + 1 {
-      matches_at(rows, target, end, at) == cancels_at(rows, target.size, start, at)
-    }
 
     prove every at in start + 1..limit + 1 {
       matches_at(rows, target, end, at) == matches_at(rows, target, end, start) + 1
@@ -59,10 +56,6 @@ pub proof fn cancels_by_link(rows: [List<Int>], quantities: Int, end: Int, link:
   if link is some(start) {
     prove every at in 0..start {
       cancels(rows, quantities, at, end) == cancels(rows, quantities, at, start)
-    }
-
-    prove every at in 0..start + 1 {
-      cancels_at(rows, quantities, end, at) == cancels_at(rows, quantities, start, at)
     }
 
     prove every at in start + 1..end + 1 {

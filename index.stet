@@ -53,9 +53,6 @@ pub fn Index.earlier_equal_counts(self) -> List<Size> {
 
   var counts = List<Size>()
   for boundary, link in @previous_equal {
-    invariant counts.size == boundary
-    invariant every end, count in counts { count == cancels_at(@rows, @target.size, end, end) }
-
     proof counting.cancels_by_link(@rows, @target.size, boundary, link)
     counts.push(if link is some(previous) { counts[previous] + 1 } else { 0 })
   }

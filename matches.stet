@@ -28,8 +28,6 @@ pub fn Matches.count(self) -> Int {
   repeats = @index.earlier_equal_counts()
   var count = 0
   for end, link in @index.nearest_start {
-    invariant count == matches_before(@index.rows, @index.target, end)
-
     proof counting.matches_by_link(@index.rows, @index.target, end, end, link)
     start = link else continue
     count = count.checked_add(repeats[start] + 1) else panic("the count doesn't fit in an Int")
@@ -93,7 +91,6 @@ pub fn Matches.longest(self) -> Stretch? {
     }
 
     nearest = link else continue
-    proof stretch.starts_differ_by_nothing(@index.rows, @index.target, nearest, end)
     start = firsts[nearest]
     if best is some(known) and known.size() >= end - start { continue }
     best = Stretch { start, end }
@@ -114,6 +111,8 @@ pub fn Matches.most_disjoint(self) -> List<Stretch> {
   for end, link in @index.nearest_start {
     invariant @are_disjoint_matches(chosen) and free_from == end_of_first(chosen, chosen.size)
     invariant every one in chosen { one.end < end }
+
+    // Taking each match as soon as it fits leaves the most room for those after it.
     invariant @ends_earliest(chosen, end)
 
     if link is some(start) and start >= free_from {

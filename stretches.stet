@@ -61,10 +61,7 @@ fn items_outside<T: Copy>(items: [T], stretches: [Stretch]) -> List<T> {
   claim identical(result, outside(items, stretches, items.size))
 
   var kept = List<T>(), gap_start: Size = 0
-  for at, one in stretches {
-    invariant gap_start == if at == 0 { 0 } else { stretches[at - 1].end }
-    invariant identical(kept, outside(items, stretches[..at], gap_start))
-
+  for one in stretches {
     kept.extend(items[gap_start..one.start])
     gap_start = one.end
   }

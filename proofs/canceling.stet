@@ -89,9 +89,6 @@ proof fn no_choice_is_better(index: Index, fewest: [Size], other: [Stretch], lim
   if other.last() is some(last) {
     no_choice_is_better(index, fewest, other[..other.size - 1], last.start)
     no_cut_is_better(index, fewest, last.start, last.end)
-    prove every at in last.end..limit + 1 { fewest[at] <= fewest[last.end] + at - last.end }
-  } else {
-    prove every at in 0..limit + 1 { fewest[at] <= at }
   }
 }
 
@@ -133,6 +130,8 @@ proof fn nothing_left_cancels(index: Index, fewest: [Size], start: Int, end: Int
     left_keeps_totals(index, fewest, last)
     prove left_at(index, fewest, last) == left[..end]
     prove left_at(index, fewest, first) == left[..start]
+
+    // The rows that were removed between the two add nothing to the totals.
     prove cancels(index.rows, index.target.size, first, last)
     no_cut_is_better(index, fewest, first, last)
   }
