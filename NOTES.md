@@ -17,3 +17,10 @@
    order.
 6. Nothing in what remains still cancels.
 7. An item with too few or too many amounts is refused, and is never padded or cut short.
+
+## Other rules
+- Each of the matches that don't overlap ends as early as it can, and is then as short as it can be.
+  Two of them may touch.
+- If two ways to cancel leave as many items, the later item stays: `5, -5, 5` loses its first two.
+- Removed stretches that touch are reported separately. One that's nested in another isn't reported.
+- `amounts_of` is called once for each item, from first to last.
