@@ -38,46 +38,45 @@ pub spec fn Listing.left(self) -> Int {
     - matches_before(@index.rows, @index.target, @end + 1)
 }
 
+// `for`, `list()` and a caller's own calls all go through this `next`, so the claims belong here.
 pub Listing is Iterator {
-  fn next(edit self) -> Stretch? { @next() }
-}
-
-pub fn Listing.next(edit self) -> Stretch? {
-  // It only yields matches, yields none of them twice, and leaves none out.
-  claim if result is some(found) { (old self).will_yield(found.start, found.end) }
-  claim every start: Int, end: Int {
-    (old self).will_yield(start, end)
-      == (@will_yield(start, end)
-        or (result is some(found) and found.start == start and found.end == end))
-  }
-
-  claim if result is some(found) { not @will_yield(found.start, found.end) }
-  claim if result is none {
-    every start: Int, end: Int { not (old self).will_yield(start, end) }
-  }
-
-  claim if result is none { (old self).left() == 0 } else { @left() == (old self).left() - 1 }
-
-  loop {
-    invariant @left() == (old self).left()
-    invariant identical(@index, old @index)
-    invariant every start: Int, end: Int {
-      @will_yield(start, end) == (old self).will_yield(start, end)
+  fn next(edit self) -> Stretch? {
+    // It only yields matches, yields none of them twice, and leaves none out.
+    claim if result is some(found) { (old self).will_yield(found.start, found.end) }
+    claim every start: Int, end: Int {
+      (old self).will_yield(start, end)
+        == (@will_yield(start, end)
+          or (result is some(found) and found.start == start and found.end == end))
     }
 
-    decreases @index.nearest_start.size - @end
-
-    if @start is some(start) {
-      proof starts_differ_by_nothing(@index.rows, @index.target, start, @end)
-      proof matches_by_link(@index.rows, @index.target, @end, start + 1, start)
-      @start = @index.previous_equal[start]
-      proof matches_by_link(@index.rows, @index.target, @end, start, @start)
-      return Stretch { start, end: @end }
+    claim if result is some(found) { not @will_yield(found.start, found.end) }
+    claim if result is none {
+      every start: Int, end: Int { not (old self).will_yield(start, end) }
     }
 
-    if @end + 1 == @index.nearest_start.size { return none }
-    @end += 1
-    @start = @index.nearest_start[@end]
-    proof matches_by_link(@index.rows, @index.target, @end, @end, @start)
+    claim if result is none { (old self).left() == 0 } else { @left() == (old self).left() - 1 }
+
+    loop {
+      invariant @left() == (old self).left()
+      invariant identical(@index, old @index)
+      invariant every start: Int, end: Int {
+        @will_yield(start, end) == (old self).will_yield(start, end)
+      }
+
+      decreases @index.nearest_start.size - @end
+
+      if @start is some(start) {
+        proof starts_differ_by_nothing(@index.rows, @index.target, start, @end)
+        proof matches_by_link(@index.rows, @index.target, @end, start + 1, start)
+        @start = @index.previous_equal[start]
+        proof matches_by_link(@index.rows, @index.target, @end, start, @start)
+        return Stretch { start, end: @end }
+      }
+
+      if @end + 1 == @index.nearest_start.size { return none }
+      @end += 1
+      @start = @index.nearest_start[@end]
+      proof matches_by_link(@index.rows, @index.target, @end, @end, @start)
+    }
   }
 }

@@ -46,6 +46,12 @@ test "a listing that has ended stays ended" {
   expect listing.next() is none
 }
 
+test "a match far down the list is both counted and listed" {
+  found = find(List.filled(2500, 100) + [7, 7], 7)
+  expect found.count() == 2
+  expect found.iter().list() == [span(2500, 2501), span(2501, 2502)]
+}
+
 test "five billion matches are counted without being listed" {
   expect find(List.filled(100_000, 0), 0).count() == 5_000_050_000
 }
