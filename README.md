@@ -63,6 +63,9 @@ and at most about 120 bytes each.
   remains cancels, and no other set of separate zero-sum stretches would leave fewer items.
 - `cut_out` returns just the items outside the stretches, in order.
 - `find` and `cancel` fail in the cases above, and in no others.
+- Every call comes to an end, and none panics, with two exceptions. `count` panics if the count
+  doesn't fit in an Int, which takes at least 2^32 items. `cut_out` panics if its conditions aren't
+  met, which `most_disjoint`'s stretches always do. No running total can overflow.
 
 The proofs cover any number of quantities. `find`, `cancel` and `cut_out` are generic, and are proved
 for Int items with any `amounts_of` that has no effects. The code behind them only sees the amounts.
@@ -72,6 +75,5 @@ The tests compare all the answers with a model that tries every stretch. Only th
 of item, the order of the listing, which of several equally good answers `most_disjoint` and
 `cancel` give, and what a `Problem` says.
 
-`cut_out`'s conditions are checked on every call. So is overflow, which would panic and never wrap.
-Running totals have 128 bits, which no list can overflow, and the count fits in an Int for any list
-of fewer than 2^32 items. The index holds up to 2^32 - 1 different running totals.
+`cut_out`'s conditions, and that the count fits, are checked on every call. The proofs take it that
+memory doesn't run out, and the index holds up to 2^32 - 1 different running totals.

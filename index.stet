@@ -96,6 +96,9 @@ pub type Builder {
   claim @history.size == @rows.size + 1 and @totals == @history[@rows.size]
   claim @nearest_start.size == @history.size and @previous_equal.size == @history.size
   claim is_history(@history, @rows, @target.size)
+  claim every sum in @totals {
+    @rows.size * Int.min_value() <= sum <= @rows.size * Int.max_value()
+  }
   claim has_latest_boundaries(@latest_boundary, @history)
   claim every end, link in @nearest_start { is_nearest_start(link, @history, @target, end) }
   claim every end, link in @previous_equal { is_previous_equal(link, @history, end) }

@@ -55,6 +55,8 @@ pub Listing is Iterator {
     }
 
     claim if result is none { (old self).left() == 0 } else { @left() == (old self).left() - 1 }
+    claim never panics
+    claim terminates
 
     loop {
       invariant @left() == (old self).left()

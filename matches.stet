@@ -24,23 +24,32 @@ pub spec fn Matches.exact_count(self) -> Int {
 // that's too large for an Int, which takes at least 2^32 items.
 pub fn Matches.count(self) -> Int {
   claim result == @exact_count()
+  claim never panics except [count_is_too_large]
+  claim before count_is_too_large() { @index.rows.size >= 1 << 32 }
+  claim terminates
 
   repeats = @index.earlier_equal_counts()
   var count = 0
   for end, link in @index.nearest_start {
+    invariant 0 <= 2 * count <= end * (end - 1)
+
     proof counting.matches_by_link(@index.rows, @index.target, end, end, link)
     start = link else continue
-    count = count.checked_add(repeats[start] + 1) else panic("the count doesn't fit in an Int")
+    count = count.checked_add(repeats[start] + 1) else count_is_too_large()
   }
 
   count
 }
+
+fn count_is_too_large() -> never { panic("the count doesn't fit in an Int") }
 
 // Goes through every match, in order of where they end, and then shortest first. There can be about
 // n² / 2 of them, so each is only worked out when it's asked for.
 pub fn Matches.iter(self) -> Listing {
   claim every start: Int, end: Int { result.will_yield(start, end) == @has(start, end) }
   claim result.left() == @exact_count()
+  claim never panics
+  claim terminates
 
   Listing.of(@index)
 }
@@ -53,6 +62,9 @@ pub fn Matches.shortest(self) -> Stretch? {
       result is some(best) and is_shorter_or_earlier(best, start, end)
     }
   }
+
+  claim never panics
+  claim terminates
 
   var best: Stretch? = none
   for end, link in @index.nearest_start {
@@ -80,6 +92,9 @@ pub fn Matches.longest(self) -> Stretch? {
     }
   }
 
+  claim never panics
+  claim terminates
+
   firsts = @index.first_equal_boundaries()
   var best: Stretch? = none
   for end, link in @index.nearest_start {
@@ -106,6 +121,9 @@ pub fn Matches.most_disjoint(self) -> List<Stretch> {
   claim every other: List<Stretch> {
     if @are_disjoint_matches(other) { other.size <= result.size }
   }
+
+  claim never panics
+  claim terminates
 
   var chosen = List<Stretch>(), free_from: Size = 0
   for end, link in @index.nearest_start {

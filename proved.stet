@@ -1,5 +1,6 @@
 // Rules about several calls. This file is only here for its proofs, and users can't import it.
 
+import ./matches
 import ./stretches { Matches }
 
 // The count equals the number of stretches that listing yields.
@@ -30,4 +31,20 @@ pub fn lists_each_match_once(found: Matches, start: Size, end: Size) -> Int {
   }
 
   times
+}
+
+// Any matches can be asked about, and cut out of their list. A function's own `never panics`
+// doesn't show that, since it could still turn a long list away by a `require`.
+pub fn asks_everything(items: [Int], found: Matches) {
+  proved require every start: Int, end: Int {
+    if found.has(start, end) { end <= items.size }
+  }
+
+  claim never panics except [matches.count_is_too_large]
+
+  _ = found.count()
+  _ = found.longest()
+  _ = found.shortest()
+  for _ in found.iter() {}
+  _ = stretches.cut_out(items, found.most_disjoint())
 }

@@ -32,6 +32,9 @@ pub fn find<T, E>(items: [T], target: [Int], amounts_of: fn(T) -> List<Int> fail
     }
   }
 
+  claim never panics
+  claim terminates
+
   var builder = index.Builder.new(target)
   for at, item in items {
     invariant builder.target == target and builder.rows == items[..at].map(amounts_of)
@@ -51,6 +54,8 @@ pub fn cut_out<T: Copy>(items: [T], stretches: [Stretch]) -> List<T> {
   require every at in 1..stretches.size { stretches[at - 1].end <= stretches[at].start }
 
   claim identical(result, outside(items, stretches, items.size))
+  claim never panics
+  claim terminates
 
   items_outside(items, stretches)
 }
@@ -99,6 +104,9 @@ pub fn cancel<T: Copy + Owned, E>(
     is_best_cancellation(rows, rows[0].size, result.removed)
       and result.remaining.map(amounts_of) == outside(rows, result.removed, rows.size)
   }
+
+  claim never panics
+  claim terminates
 
   first = items.first() else return Cancellation { removed: [], remaining: [] }
   first_row = amounts_of(first)
