@@ -63,6 +63,7 @@ and at most about 120 bytes each.
   remains cancels, and no other set of separate zero-sum stretches would leave fewer items.
 - `cut_out` returns just the items outside the stretches, in order.
 - `find` and `cancel` fail in the cases above, and in no others.
+- They call `amounts_of` once for each item, from first to last, and only stop early if they fail.
 - Every call comes to an end, and none panics, with two exceptions. `count` panics if the count
   doesn't fit in an Int, which takes at least 2^32 items. `cut_out` panics if its conditions aren't
   met, which `most_disjoint`'s stretches always do. No running total can overflow.

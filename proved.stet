@@ -48,3 +48,36 @@ pub fn asks_everything(items: [Int], found: Matches) {
   for _ in found.iter() {}
   _ = stretches.cut_out(items, found.most_disjoint())
 }
+
+// `find` calls `amounts_of` once for each item, from first to last, and only stops early to fail.
+// `answers` has whatever those calls return.
+pub fn find_maps_in_order(items: [Int], target: [Int], answers: [List<Int>]) -> Bool {
+  claim result
+
+  var seen = List<Int>()
+  _ = stretches.find(items, target, item => {
+    seen.push(item)
+    answers.get(seen.size - 1) else fail NoAnswer {}
+  }) catch _ {
+    return items.starts_with(seen)
+  }
+
+  seen == items
+}
+
+// So does `cancel`.
+pub fn cancel_maps_in_order(items: [Int], answers: [List<Int>]) -> Bool {
+  claim result
+
+  var seen = List<Int>()
+  _ = stretches.cancel(items, item => {
+    seen.push(item)
+    answers.get(seen.size - 1) else fail NoAnswer {}
+  }) catch _ {
+    return items.starts_with(seen)
+  }
+
+  seen == items
+}
+
+data NoAnswer {}

@@ -86,3 +86,22 @@ test "each item is mapped once, in order" {
 
   expect seen == [4, 5, 6]
 }
+
+test "no item is mapped after one that's refused" {
+  var seen = List<Int>()
+  expect stretches.cancel([1, 2, 3], item => {
+    seen.push(item)
+    List.filled(item, 0)
+  }) fails :wrong_amount_count(_)
+
+  expect seen == [1, 2]
+}
+
+data NotANumber {}
+
+test "the caller's own failure passes through, for the first item or a later one" {
+  texts: List<Text> = each(["x", "1"], ["1", "x"])
+  expect stretches.cancel(texts, text => [
+    text.to_int() else fail NotANumber {},
+  ]) fails NotANumber {}
+}

@@ -122,6 +122,27 @@ test "a refusal says what's wrong" {
   expect "{Problem.no_quantities}" == "there has to be at least one quantity"
 }
 
+test "each item is mapped once, in order, whatever is asked afterward" {
+  var seen = List<Int>()
+  found = stretches.find([4, 5, 4], [9], item => {
+    seen.push(item)
+    [item]
+  })
+
+  expect found.count() == 2 and found.iter().list() == [span(0, 2), span(1, 3)]
+  expect seen == [4, 5, 4]
+}
+
+test "no item is mapped after one that's refused" {
+  var seen = List<Int>()
+  expect stretches.find([1, 2, 3], [0], item => {
+    seen.push(item)
+    List.filled(item, 0)
+  }) fails :wrong_amount_count(_)
+
+  expect seen == [1, 2]
+}
+
 data NotANumber {}
 
 test "the caller's own failure passes through" {
