@@ -23,6 +23,10 @@ fn expect_keeps_the_rules(rows: [List<Int>], quantities: Size) {
 
   expect outcome.remaining
     == positions.filter(at => not outcome.removed.any(one => one.start <= at < one.end))
+
+  expected = model.positions_left(rows, quantities)
+  expect outcome.remaining == expected
+  expect outcome.removed == model.removals(rows, quantities, expected)
 }
 
 test "keeps the rules on every small case" {
@@ -35,6 +39,11 @@ test "keeps the rules on every small case" {
 
 test "keeps the rules on generated cases" (sample: Sample) {
   case = sample.to_case()
+  expect_keeps_the_rules(case.rows, case.target.size)
+}
+
+test "keeps the rules on crowded cases" (seed: u64) {
+  case = model.crowded_case(seed)
   expect_keeps_the_rules(case.rows, case.target.size)
 }
 

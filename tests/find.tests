@@ -23,6 +23,7 @@ fn expect_agrees_with_model(case: Case) {
   expect chosen.size == model.most_disjoint_count(expected, case.rows.size)
   expect chosen.all(one => expected.has(one))
   for at in 1..chosen.size { expect chosen[at - 1].end <= chosen[at].start }
+  expect chosen == model.most_disjoint(expected, case.rows.size)
 }
 
 test "agrees with the model on every small case" {
@@ -31,6 +32,10 @@ test "agrees with the model on every small case" {
 
 test "agrees with the model on generated cases" (sample: Sample) {
   expect_agrees_with_model(sample.to_case())
+}
+
+test "agrees with the model on crowded cases" (seed: u64) {
+  expect_agrees_with_model(model.crowded_case(seed))
 }
 
 test "matches are listed by where they end, and then shortest first" {

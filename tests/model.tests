@@ -1,6 +1,7 @@
 // A slow model that tries every stretch, and the inputs that the package is compared with it on.
 // It's written from the spec, and calls none of the package's code.
 
+import random
 import stretches { Stretch }
 
 pub data Case { rows: List<List<Int>>, target: List<Int> }
@@ -26,6 +27,15 @@ pub fn Sample.to_case(self) -> Case {
     rows: @rows.map(row => row[..@quantities].map(amount => amount.value)),
     target: @target[..@quantities].map(amount => amount.value),
   }
+}
+
+// Forty rows of small amounts, so that matches often overlap, nest, touch and tie.
+pub fn crowded_case(seed: u64) -> Case {
+  var rng = random.new(seed)
+  quantities = 1 + rng.below(2)
+  reach = 1 + rng.below(3)
+  rows = List.filled_by(41, _ => List.filled_by(quantities, _ => rng.below(2 * reach + 1) - reach))
+  Case { rows: rows[1..], target: rows[0] }
 }
 
 // Every list of up to `max_size` of the choices.
@@ -107,4 +117,49 @@ pub fn fewest_left(rows: [List<Int>], quantities: Size) -> Int {
   }
 
   left_from[0]
+}
+
+// Of the largest sets of these stretches that don't overlap, the one in which each in turn ends as
+// early as it can, and is then as short as it can be.
+pub fn most_disjoint(stretches: [Stretch], size: Size) -> List<Stretch> {
+  var best_from = List.filled(size + 1, List<Stretch>())
+  for at in reverse 0..size {
+    ways = stretches.filter(one => one.start >= at).map(one => [one] + best_from[one.end])
+    best_from[at] = ways.min_by(way => (-way.size, way.map(one => (one.end, one.size())))) else []
+  }
+
+  best_from[0]
+}
+
+// The positions that stay. Of the ways that leave the fewest, it's the one that keeps later items.
+pub fn positions_left(rows: [List<Int>], quantities: Size) -> List<Int> {
+  zero = List.filled(quantities, i128(0))
+  var best_before: List<List<Int>> = [[]]
+  for end in 1..=rows.size {
+    var ways: List<List<Int>> = [best_before[end - 1] + [end - 1]]
+    for start in 0..end {
+      if totals(rows[start..end], quantities) == zero { ways.push(best_before[start]) }
+    }
+
+    best_before.push(ways.max_by(way => (-way.size, way.reversed())) else [])
+  }
+
+  best_before[rows.size]
+}
+
+// How the rows that don't stay are reported. A stretch ends as soon as it cancels, so those that
+// touch are separate, and the next one starts after it, so none is nested.
+pub fn removals(rows: [List<Int>], quantities: Size, left: [Int]) -> List<Stretch> {
+  zero = List.filled(quantities, i128(0))
+  var removed = List<Stretch>(), start: Size = 0
+  for end in 1..=rows.size {
+    if left.has(end - 1) {
+      start = end
+    } else if totals(rows[start..end], quantities) == zero {
+      removed.push(Stretch { start, end })
+      start = end
+    }
+  }
+
+  removed
 }
