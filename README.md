@@ -55,10 +55,12 @@ and at most about 120 bytes each.
 
 ## What's proved
 - Every stretch that's returned is nonempty and meets the target exactly in every quantity.
-- Listing yields every match once, and the count equals the number that it yields.
+- Listing yields every match once, by where they end and then shortest first, and the count equals
+  the number that it yields.
 - `longest` and `shortest` return the longest and the shortest match, the earliest if several tie,
   and return none only if there's no match.
-- `most_disjoint`'s stretches share no item, and no larger set of matches does that.
+- `most_disjoint`'s stretches share no item, and no larger set of matches does that. Each ends as
+  early as it can, and is then as short as it can be.
 - `cancel` keeps the list's totals, and keeps the remaining items in order. No stretch of what
   remains cancels, and no other set of separate zero-sum stretches would leave fewer items.
 - `cut_out` returns just the items outside the stretches, in order.
@@ -73,8 +75,7 @@ for Int items with any `amounts_of` that has no effects. The code behind them on
 
 ## What's only tested, or checked at run time
 The tests compare all the answers with a model that tries every stretch. Only they cover other types
-of item, the order of the listing, which of several equally good answers `most_disjoint` and
-`cancel` give, and what a `Problem` says.
+of item, which of several equally good answers `cancel` gives, and what a `Problem` says.
 
 `cut_out`'s conditions, and that the count fits, are checked on every call. The proofs take it that
 memory doesn't run out, and the index holds up to 2^32 - 1 different running totals.

@@ -55,6 +55,16 @@ pub Listing is Iterator {
     }
 
     claim if result is none { (old self).left() == 0 } else { @left() == (old self).left() - 1 }
+
+    // Those that are still to come end later, or else end here too and are longer.
+    claim if result is some(found) {
+      every start: Int, end: Int {
+        if @will_yield(start, end) {
+          end > found.end or (end == found.end and start < found.start)
+        }
+      }
+    }
+
     claim never panics
     claim terminates
 

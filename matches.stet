@@ -122,13 +122,17 @@ pub fn Matches.most_disjoint(self) -> List<Stretch> {
     if @are_disjoint_matches(other) { other.size <= result.size }
   }
 
+  // Each ends as early as it can after the one before, and is then as short as it can be.
+  claim @ends_earliest(result, @index.rows.size + 1)
+  claim every one in result { @is_shortest_at_its_end(one) }
+
   claim never panics
   claim terminates
 
   var chosen = List<Stretch>(), free_from: Size = 0
   for end, link in @index.nearest_start {
     invariant @are_disjoint_matches(chosen) and free_from == end_of_first(chosen, chosen.size)
-    invariant every one in chosen { one.end < end }
+    invariant every one in chosen { one.end < end and @is_shortest_at_its_end(one) }
 
     // Taking each match as soon as it fits leaves the most room for those after it.
     invariant @ends_earliest(chosen, end)
@@ -151,6 +155,13 @@ pub fn Matches.most_disjoint(self) -> List<Stretch> {
 // These are all matches, in order, and no item is in two of them.
 pub spec fn Matches.are_disjoint_matches(self, stretches: [Stretch]) -> Bool {
   are_in_order(stretches) and every one in stretches { @has(one.start, one.end) }
+}
+
+// No match that ends where this one does starts later.
+spec fn Matches.is_shortest_at_its_end(self, one: Stretch) -> Bool {
+  every start: Int {
+    if @has(start, one.end) { start <= one.start }
+  }
 }
 
 // Where the first `count` stretches end.
