@@ -62,7 +62,9 @@ and at most about 120 bytes each.
 - `most_disjoint`'s stretches share no item, and no larger set of matches does that. Each ends as
   early as it can, and is then as short as it can be.
 - `cancel` keeps the list's totals, and keeps the remaining items in order. No stretch of what
-  remains cancels, and no other set of separate zero-sum stretches would leave fewer items.
+  remains cancels, and no other set of separate zero-sum stretches would leave fewer items. If
+  another would leave as few, then `cancel` keeps the last item that the two differ on.
+- The stretches that `cancel` reports never overlap or nest, and none is two that each cancel.
 - `cut_out` returns just the items outside the stretches, in order.
 - `find` and `cancel` fail in the cases above, and in no others.
 - They call `amounts_of` once for each item, from first to last, and only stop early if they fail.
@@ -75,7 +77,7 @@ for Int items with any `amounts_of` that has no effects. The code behind them on
 
 ## What's only tested, or checked at run time
 The tests compare all the answers with a model that tries every stretch. Only they cover other types
-of item, which of several equally good answers `cancel` gives, and what a `Problem` says.
+of item, and what a `Problem` says.
 
 `cut_out`'s conditions, and that the count fits, are checked on every call. The proofs take it that
 memory doesn't run out, and the index holds up to 2^32 - 1 different running totals.

@@ -8,6 +8,8 @@ import ./stretch { Stretch, are_in_order, cancels, outside, total }
 // The stretches that cancel and together cover the most rows, from first to last.
 pub fn self_canceling(index: Index) -> List<Stretch> {
   claim is_best_cancellation(index.rows, index.target.size, result)
+  claim keeps_later_rows(index.rows, index.target.size, result)
+  claim none_could_be_split(index.rows, index.target.size, result)
 
   fewest = fewest_left(index)
   var removed = List<Stretch>(), end: Size = fewest.size - 1
@@ -26,6 +28,8 @@ pub fn self_canceling(index: Index) -> List<Stretch> {
 
   removed.reverse()
   proof cuts_are_best(index, fewest)
+  proof cuts_keep_later_rows(index, fewest)
+  proof cuts_cannot_be_split(index, fewest, fewest.size - 1)
   removed
 }
 
@@ -64,4 +68,32 @@ pub spec fn is_best_cancellation(rows: [List<Int>], quantities: Int, removed: [S
     and every other: List<Stretch> {
       if all_cancel(rows, quantities, other) { left.size <= outside(rows, other, rows.size).size }
     }
+}
+
+// The row at this position is in one of the stretches.
+pub spec fn covers(stretches: [Stretch], at: Int) -> Bool {
+  stretches.any(one => one.start <= at < one.end)
+}
+
+// `at` is the last position that just one of two choices removes, and that one is `first`.
+pub spec fn is_last_to_remove(first: [Stretch], second: [Stretch], at: Int, limit: Int) -> Bool {
+  covers(first, at)
+    and not covers(second, at)
+    and every later in at + 1..limit { covers(first, later) == covers(second, later) }
+}
+
+// Where another choice would leave as few rows, the last row that they differ on stays.
+pub spec fn keeps_later_rows(rows: [List<Int>], quantities: Int, removed: [Stretch]) -> Bool {
+  every other: List<Stretch>, at: Int {
+    if all_cancel(rows, quantities, other) and is_last_to_remove(removed, other, at, rows.size) {
+      outside(rows, removed, rows.size).size < outside(rows, other, rows.size).size
+    }
+  }
+}
+
+// Stretches that touch are kept apart: none is made of two that each cancel.
+pub spec fn none_could_be_split(rows: [List<Int>], quantities: Int, removed: [Stretch]) -> Bool {
+  every one in removed {
+    every middle in one.start + 1..one.end { not cancels(rows, quantities, middle, one.end) }
+  }
 }

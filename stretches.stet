@@ -5,7 +5,7 @@ pub module
 
 must only panic explicitly
 
-import ./canceling { is_best_cancellation }
+import ./canceling { is_best_cancellation, keeps_later_rows, none_could_be_split }
 import ./index
 import ./listing
 import ./matches
@@ -103,6 +103,13 @@ pub fn cancel<T: Copy + Owned, E>(
     rows = items.map(amounts_of)
     is_best_cancellation(rows, rows[0].size, result.removed)
       and result.remaining.map(amounts_of) == outside(rows, result.removed, rows.size)
+  }
+
+  // Of the choices that leave as few items, this settles which one it is, and how it's reported.
+  claim if succeeds and items.size > 0 {
+    rows = items.map(amounts_of)
+    keeps_later_rows(rows, rows[0].size, result.removed)
+      and none_could_be_split(rows, rows[0].size, result.removed)
   }
 
   claim never panics

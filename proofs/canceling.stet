@@ -159,3 +159,78 @@ proof fn cuts_are_best(index: Index, fewest: [Size]) {
     no_choice_is_better(index, fewest, other, size)
   }
 }
+
+proof fn cuts_cannot_be_split(index: Index, fewest: [Size], end: Size) {
+  require is_complete(index, fewest), end < fewest.size
+  decreases end
+
+  claim none_could_be_split(index.rows, index.target.size, cuts(index, fewest, end))
+
+  if end > 0 {
+    cuts_cannot_be_split(index, fewest, cut_at(index, fewest, end) else (end - 1))
+  }
+}
+
+// Goes back from `limit` through both choices, which agree until `at`. A stretch is only removed if
+// that's strictly better than keeping its last row, so the other choice falls behind there.
+proof fn keeping_is_worse(index: Index, fewest: [Size], other: [Stretch], limit: Size, at: Int) {
+  require is_complete(index, fewest), limit < fewest.size
+  require all_cancel(index.rows, index.target.size, other)
+  require every one in other { one.end <= limit }
+  require is_last_to_remove(cuts(index, fewest, limit), other, at, limit)
+  decreases limit
+
+  claim fewest[limit] < outside(index.rows, other, limit).size
+
+  cuts_cancel(index, fewest, limit)
+  prove 0 <= at < limit
+  if cut_at(index, fewest, limit) is some(start) {
+    cuts_cancel(index, fewest, start)
+    if other.last() is some(last) and last.end == limit {
+      // The other choice ends with a stretch that's at least as long. Take ours off the end of it.
+      spec rest = other[..other.size - 1]
+      prove last.start <= start and at < start
+      prove every one in rest { one.end <= last.start }
+      spec shorter = if last.start < start {
+        rest + [Stretch { start: last.start, end: start }]
+      } else {
+        rest
+      }
+
+      prove every row in 0..start { covers(shorter, row) == covers(other, row) }
+      prove every row in 0..start {
+        covers(cuts(index, fewest, start), row) == covers(cuts(index, fewest, limit), row)
+      }
+
+      prove outside(index.rows, shorter, start).size == outside(index.rows, other, limit).size
+      keeping_is_worse(index, fewest, shorter, start, at)
+    } else {
+      no_choice_is_better(index, fewest, other, limit - 1)
+    }
+  } else {
+    cuts_cancel(index, fewest, limit - 1)
+    prove not covers(cuts(index, fewest, limit), limit - 1)
+    prove not covers(other, limit - 1)
+    prove every one in other { one.end < limit }
+    keeping_is_worse(index, fewest, other, limit - 1, at)
+  }
+}
+
+proof fn cuts_keep_later_rows(index: Index, fewest: [Size]) {
+  require is_complete(index, fewest)
+
+  spec removed = cuts(index, fewest, fewest.size - 1)
+  claim keeps_later_rows(index.rows, index.target.size, removed)
+
+  spec size = index.rows.size
+  cuts_cancel(index, fewest, fewest.size - 1)
+  left_keeps_totals(index, fewest, size)
+  prove every other: List<Stretch>, at: Int {
+    if all_cancel(index.rows, index.target.size, other)
+        and is_last_to_remove(removed, other, at, size) {
+      fewest[size] < outside(index.rows, other, size).size
+    }
+  } by {
+    keeping_is_worse(index, fewest, other, fewest.size - 1, at)
+  }
+}
