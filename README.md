@@ -66,7 +66,8 @@ and at most about 120 bytes each.
   another would leave as few, then `cancel` keeps the last item that the two differ on.
 - The stretches that `cancel` reports never overlap or nest, and none is two that each cancel.
 - `cut_out` returns just the items outside the stretches, in order.
-- `find` and `cancel` fail in the cases above, and in no others.
+- `find` and `cancel` fail in the cases above, and in no others. A wrong number of amounts is
+  reported for the first item that has one, with its position and both numbers.
 - They call `amounts_of` once for each item, from first to last, and only stop early if they fail.
 - Every call comes to an end, and none panics, with two exceptions. `count` panics if the count
   doesn't fit in an Int, which takes at least 2^32 items. `cut_out` panics if its conditions aren't
@@ -77,7 +78,7 @@ for Int items with any `amounts_of` that has no effects. The code behind them on
 
 ## What's only tested, or checked at run time
 The tests compare all the answers with a model that tries every stretch. Only they cover other types
-of item, and what a `Problem` says.
+of item, the wording of a `Problem`, and that the caller's own failure comes back unchanged.
 
 `cut_out`'s conditions, and that the count fits, are checked on every call. The proofs take it that
 memory doesn't run out, and the index holds up to 2^32 - 1 different running totals.

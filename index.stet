@@ -124,6 +124,13 @@ pub fn Builder.new(target: [Int]) -> Builder fails Problem {
 
 pub fn Builder.add(edit self, row: List<Int>) fails Problem {
   claim fails == (row.size != old @target.size)
+  claim if fails {
+    fails :wrong_amount_count(wrong)
+      and wrong.item == (old @rows).size
+      and wrong.expected == @target.size
+      and wrong.found == row.size
+  }
+
   claim @target == old @target
   claim if succeeds { @rows == old @rows + [row] }
 

@@ -26,6 +26,11 @@ pub fn find<T, E>(items: [T], target: [Int], amounts_of: fn(T) -> List<Int> fail
   claim succeeds
     == (target.size > 0
       and every item in items { amounts_of(item) returns row and row.size == target.size })
+  claim if fails :no_quantities { target.is_empty() }
+  claim if fails :wrong_amount_count(wrong) {
+    wrong.expected == target.size > 0 and is_first_wrong(items, amounts_of, wrong)
+  }
+
   claim if succeeds {
     every start: Int, end: Int {
       result.has(start, end) == reaches(items.map(amounts_of), target, start, end)
@@ -94,6 +99,14 @@ pub fn cancel<T: Copy + Owned, E>(
       and row.size == first.size > 0
   }
 
+  claim if fails :no_quantities {
+    items.size > 0 and amounts_of(items[0]) returns first and first.is_empty()
+  }
+
+  claim if fails :wrong_amount_count(wrong) {
+    wrong.item > 0 and is_first_wrong(items, amounts_of, wrong)
+  }
+
   claim if succeeds {
     identical(result.remaining, outside(items, result.removed, items.size))
   }
@@ -130,4 +143,19 @@ pub fn cancel<T: Copy + Owned, E>(
   proof stretch.cuts_by_position(items, removed, items.size)
   proof stretch.cuts_by_position(rows, removed, items.size)
   Cancellation { remaining: items_outside(items, removed), removed }
+}
+
+// `wrong` describes the first item that doesn't have the expected number of amounts.
+spec fn is_first_wrong<T, E>(
+  items: [T],
+  amounts_of: fn(T) -> List<Int> fails E,
+  wrong: WrongAmountCount,
+) -> Bool {
+  wrong.item < items.size
+    and amounts_of(items[wrong.item]) returns row
+    and row.size == wrong.found
+    and wrong.found != wrong.expected
+    and every item in items[..wrong.item] {
+      amounts_of(item) returns good and good.size == wrong.expected
+    }
 }
