@@ -1,0 +1,77 @@
+// Every call on long lists whose answers are known. A test may only take so many steps, so a call
+// that went back over the list for each item would fail here, however fast the machine is.
+
+import stretches { Cancellation, Matches, Stretch }
+
+const size = 200_000
+const half = size / 2
+
+fn find(amounts: [Int], target: Int) -> Matches {
+  stretches.find(amounts, [target], amount => [amount])
+}
+
+fn cancel(amounts: [Int]) -> Cancellation<Int> { stretches.cancel(amounts, amount => [amount]) }
+
+fn span(start: Size, end: Size) -> Stretch { Stretch { start, end } }
+
+test "when every stretch matches" {
+  zeros = List.filled(size, 0)
+  singles = List.filled_by(size, at => span(at, at + 1))
+  found = find(zeros, 0)
+  expect found.count() == size * (size + 1) / 2
+  expect found.longest() == span(0, size)
+  expect found.shortest() == span(0, 1)
+  expect found.most_disjoint() == singles
+  expect stretches.cut_out(zeros, singles).is_empty()
+  expect cancel(zeros) == Cancellation { removed: singles, remaining: [] }
+
+  // There are twenty billion. The first 500,500 of them are those that end by item 1,000.
+  expect found.iter().get(500_499) == span(0, 1000)
+}
+
+test "when no stretch matches, and no running total repeats" {
+  ones = List.filled(size, 1)
+  found = find(ones, 0)
+  expect found.count() == 0 and found.iter().first() is none
+  expect found.longest() is none and found.shortest() is none
+  expect found.most_disjoint().is_empty()
+  expect cancel(ones) == Cancellation { removed: [], remaining: ones }
+}
+
+test "when the matches are long, and all overlap" {
+  found = find(List.filled(size, 1), half + 1)
+  expect found.count() == half
+  expect found.iter().list() == List.filled_by(half, at => span(at, at + half + 1))
+  expect found.longest() == span(0, half + 1) and found.shortest() == span(0, half + 1)
+  expect found.most_disjoint() == [span(0, half + 1)]
+}
+
+test "when each match is nested in the next, and the running totals need more than 64 bits" {
+  amounts = List.filled(half, 1 << 62) + List.filled(half, -(1 << 62))
+  found = find(amounts, 0)
+  expect found.count() == half
+  expect found.iter().list() == List.filled_by(half, at => span(half - at - 1, half + at + 1))
+  expect found.longest() == span(0, size)
+  expect found.shortest() == span(half - 1, half + 1)
+  expect found.most_disjoint() == [span(half - 1, half + 1)]
+  expect cancel(amounts) == Cancellation { removed: [span(0, size)], remaining: [] }
+}
+
+test "when an item stays between each match and the next" {
+  amounts = List.filled_by(size, at => if at % 2 == 0 { 1 } else { 0 })
+  zeros = List.filled_by(half, at => span(2 * at + 1, 2 * at + 2))
+  ones = List.filled(half, 1)
+  found = find(amounts, 0)
+  expect found.iter().list() == zeros and found.most_disjoint() == zeros
+  expect stretches.cut_out(amounts, zeros) == ones
+  expect cancel(amounts) == Cancellation { removed: zeros, remaining: ones }
+}
+
+test "when it's the quantities that are many, and only the last one differs" {
+  lasts: List<Int> = [1, 2, -2, 4]
+  found = stretches.find(lasts, ending_in(0), last => ending_in(last))
+  expect found.iter().list() == [span(1, 3)]
+  expect stretches.cancel(lasts, last => ending_in(last)).remaining == [1, 4]
+}
+
+fn ending_in(last: Int) -> List<Int> { List.filled(size, 0) + [last] }
