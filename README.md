@@ -69,9 +69,9 @@ and at most about 120 bytes each.
 - `find` and `cancel` fail in the cases above, and in no others. A wrong number of amounts is
   reported for the first item that has one, with its position and both numbers.
 - They call `amounts_of` once for each item, from first to last, and only stop early if they fail.
-- Every call comes to an end, and none panics, with two exceptions. `count` panics if the count
-  doesn't fit in an Int, which takes at least 2^32 items. `cut_out` panics if its conditions aren't
-  met, which `most_disjoint`'s stretches always do. No running total can overflow.
+- Every call comes to an end without a panic, if your `amounts_of` does. There are two exceptions:
+  `count` may panic from 2^32 items on, and `cut_out` does on stretches that break its conditions.
+  Those from `most_disjoint` never break them, and no running total can overflow.
 
 The proofs cover any number of quantities. `find`, `cancel` and `cut_out` are generic, and are proved
 for Int items with any `amounts_of` that has no effects. The code behind them only sees the amounts.

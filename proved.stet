@@ -51,8 +51,13 @@ pub fn asks_everything(items: [Int], found: Matches) {
 
 // `find` calls `amounts_of` once for each item, from first to last, and only stops early to fail.
 // `answers` has whatever those calls return.
+//
+// That it ends without a panic is claimed here, since on `find` itself that would also be a claim
+// about each caller's `amounts_of`.
 pub fn find_maps_in_order(items: [Int], target: [Int], answers: [List<Int>]) -> Bool {
   claim result
+  claim never panics
+  claim terminates
 
   var seen = List<Int>()
   _ = stretches.find(items, target, item => {
@@ -68,6 +73,8 @@ pub fn find_maps_in_order(items: [Int], target: [Int], answers: [List<Int>]) -> 
 // So does `cancel`.
 pub fn cancel_maps_in_order(items: [Int], answers: [List<Int>]) -> Bool {
   claim result
+  claim never panics
+  claim terminates
 
   var seen = List<Int>()
   _ = stretches.cancel(items, item => {

@@ -37,9 +37,6 @@ pub fn find<T, E>(items: [T], target: [Int], amounts_of: fn(T) -> List<Int> fail
     }
   }
 
-  claim never panics
-  claim terminates
-
   var builder = index.Builder.new(target)
   for at, item in items {
     invariant builder.target == target and builder.rows == items[..at].map(amounts_of)
@@ -124,9 +121,6 @@ pub fn cancel<T: Copy + Owned, E>(
     keeps_later_rows(rows, rows[0].size, result.removed)
       and none_could_be_split(rows, rows[0].size, result.removed)
   }
-
-  claim never panics
-  claim terminates
 
   first = items.first() else return Cancellation { removed: [], remaining: [] }
   first_row = amounts_of(first)
