@@ -1,0 +1,100 @@
+// Runs every call on the README's five million items with three quantities, in a built program.
+//
+// At this size, work that grows with the square of the list takes many minutes, even if it's only
+// copying, which is too cheap for tests/long.tests to notice. So the limit can be generous.
+
+import stretches { Stretch }
+import tasks
+
+const size = 5_000_000
+const half = size / 2
+const limits = tasks.Limits { cpu: :total(60s) }
+
+type Item = Int where -1 <= it <= 1
+
+data Answers {
+  count: Int,
+  longest: Stretch?,
+  shortest: Stretch?,
+  disjoint: Int,
+  left_by_cutting: Int,
+  removed: Int,
+  left_by_canceling: Int,
+}
+
+fn span(start: Size, end: Size) -> Stretch { Stretch { start, end } }
+
+fn amounts_of(item: Item) -> List<Int> { [item, -item, item * (1 << 62)] }
+
+fn answers(items: [Item]) -> Answers {
+  found = stretches.find(items, [0, 0, 0], amounts_of)
+  disjoint = found.most_disjoint()
+  outcome = stretches.cancel(items, amounts_of)
+
+  // There can be trillions of matches, so no more are listed than there are items.
+  var listed = 0
+  for _ in found.iter() {
+    listed += 1
+    if listed == size { break }
+  }
+
+  if listed != min(found.count(), size) { panic("only {listed} matches were listed") }
+  Answers {
+    count: found.count(),
+    longest: found.longest(),
+    shortest: found.shortest(),
+    disjoint: disjoint.size,
+    left_by_cutting: stretches.cut_out(items, disjoint).size,
+    removed: outcome.removed.size,
+    left_by_canceling: outcome.remaining.size,
+  }
+}
+
+fn check(name: Str, items: [Item], expected: Answers) {
+  Console.print(name)
+  actual = tasks.isolated(limits: limits, () => answers(items))
+  if actual != expected { panic("expected {expected}, but got {actual}") }
+}
+
+fn main() {
+  check("every stretch matches", List.filled(size, 0), Answers {
+    count: size * (size + 1) / 2,
+    longest: span(0, size),
+    shortest: span(0, 1),
+    disjoint: size,
+    left_by_cutting: 0,
+    removed: size,
+    left_by_canceling: 0,
+  })
+
+  check("no running total repeats", List.filled(size, 1), Answers {
+    count: 0,
+    longest: none,
+    shortest: none,
+    disjoint: 0,
+    left_by_cutting: size,
+    removed: 0,
+    left_by_canceling: size,
+  })
+
+  nested: List<Item> = List.filled_by(size, at => if at < half { 1 } else { -1 })
+  check("each match is nested in the next", nested, Answers {
+    count: half,
+    longest: span(0, size),
+    shortest: span(half - 1, half + 1),
+    disjoint: 1,
+    left_by_cutting: size - 2,
+    removed: 1,
+    left_by_canceling: 0,
+  })
+
+  check("every other item matches", List.filled_by(size, at => at % 2), Answers {
+    count: half,
+    longest: span(0, 1),
+    shortest: span(0, 1),
+    disjoint: half,
+    left_by_cutting: half,
+    removed: half,
+    left_by_canceling: half,
+  })
+}
