@@ -125,7 +125,8 @@ pub fn most_disjoint(stretches: [Stretch], size: Size) -> List<Stretch> {
   var best_from = List.filled(size + 1, List<Stretch>())
   for at in reverse 0..size {
     ways = stretches.filter(one => one.start >= at).map(one => [one] + best_from[one.end])
-    best_from[at] = ways.min_by(way => (-way.size, way.map(one => (one.end, one.size())))) else []
+    best_from[at] =
+      ways.min_by(way => (-way.size, way.map(one => (one.end, one.end - one.start)))) else []
   }
 
   best_from[0]
