@@ -25,7 +25,6 @@ pub fn lists_each_match_once(found: Matches, start: Size, end: Size) -> Int {
   for one in found.iter() {
     invariant times
       == if found.has(start, end) and not _rest.will_yield(start, end) { 1 } else { 0 }
-    invariant if _rest.will_yield(start, end) { found.has(start, end) }
 
     if one.start == start and one.end == end { times += 1 }
   }
