@@ -23,4 +23,4 @@
   Two of them may touch.
 - If two ways to cancel leave as many items, the later item stays: `5, -5, 5` loses its first two.
 - Removed stretches that touch are reported separately. One that's nested in another isn't reported.
-- `amounts_of` is called once for each item, from first to last.
+- `amounts_of` is called once for each item, from first to last, and for none after a failure.

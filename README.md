@@ -50,8 +50,8 @@ An amount can be any Int, and totals are exact even beyond 64 bits. `find` and `
 target (for `cancel`, than the first item). If `amounts_of` fails, they pass that failure on.
 
 Time and memory grow in proportion to the number of amounts, and listing adds a constant time for
-each match. Five million items with three quantities took under two seconds to index or to cancel,
-and at most about 120 bytes each.
+each match. Five million items with three quantities took about two seconds to index or to cancel,
+and about 130 bytes each when no running total repeated.
 
 ## What's proved
 - Every stretch that's returned is nonempty and meets the target exactly in every quantity.
@@ -68,17 +68,27 @@ and at most about 120 bytes each.
 - `cut_out` returns just the items outside the stretches, in order.
 - `find` and `cancel` fail in the cases above, and in no others. A wrong number of amounts is
   reported for the first item that has one, with its position and both numbers.
-- They call `amounts_of` once for each item, from first to last, and only stop early if they fail.
+- Both call `amounts_of` once for each item, from first to last, and only stop early if they fail.
 - Every call comes to an end without a panic, if your `amounts_of` does. There are two exceptions:
   `count` may panic from 2^32 items on, and `cut_out` does on stretches that break its conditions.
   Those from `most_disjoint` never break them, and no running total can overflow.
 
-The proofs cover any number of quantities. `find`, `cancel` and `cut_out` are generic, and are proved
-for Int items with any `amounts_of` that has no effects. The code behind them only sees the amounts.
+The proofs cover lists of any length, with any number of quantities. `find`, `cancel` and `cut_out`
+are generic, and are proved for Int items. The code behind them only sees the amounts. What `find`
+and `cancel` answer is proved for any `amounts_of` that has no effects, and the order of its calls
+for one that records them and may return anything, or fail. The proofs rely on the standard
+library's claims, and take it that memory doesn't run out. The index holds up to 2^32 - 1 different
+running totals.
 
 ## What's only tested, or checked at run time
-The tests compare all the answers with a model that tries every stretch. Only they cover other types
-of item, the wording of a `Problem`, and that the caller's own failure comes back unchanged.
+- **Time** isn't proved. Every call is tested on lists of 200,000 items under a limit on steps, and
+  on five million under a limit on CPU time. That catches work that grows with the square of the
+  list, on the few shapes of list that are tried, but not code that's just a few times slower.
+- **Memory** was only measured by hand.
+- **Only tests cover** other types of item, the wording of a `Problem`, and that a failure of your
+  `amounts_of` comes back unchanged.
+- **Checked on every call** are `cut_out`'s conditions, and that the count fits in an Int.
 
-`cut_out`'s conditions, and that the count fits, are checked on every call. The proofs take it that
-memory doesn't run out, and the index holds up to 2^32 - 1 different running totals.
+As a check on the claims themselves, the tests compare the whole answer of each call on `Matches`,
+and of `cancel`, with a model that tries every stretch. That includes ties, and how removed
+stretches are reported. They use every short list of a few values, and generated longer ones.
