@@ -114,3 +114,8 @@ test "the caller's own failure passes through, for the first item or a later one
     text.to_int() else fail NotANumber {},
   ]) fails NotANumber {}
 }
+
+test "items may borrow, as the lines of a text do" {
+  outcome = stretches.cancel("5\n-5\n7".lines(), line => [line.to_int() else fail NotANumber {}])
+  expect outcome.remaining == ["7"]
+}
