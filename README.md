@@ -45,6 +45,9 @@ A `Stretch` stands for `items[start..end]`. Its `size()` is at least 1.
 | `cancel(items, amounts_of)` | The zero-sum stretches that it `removed`, and the items `remaining`. It leaves as few as it can. |
 | `cut_out(items, stretches)` | The items that are in none of the stretches. It panics unless those are in order, inside the list and don't overlap, as `most_disjoint`'s are. |
 
+An item can be of any type, even one that borrows, such as a line from `text.lines()`. `cancel` and
+`cut_out` return copies, so theirs have to be `Copy`.
+
 An amount can be any Int, and totals are exact even beyond 64 bits. `find` and `cancel` fail with a
 `Problem` if there are no quantities, or if an item has a different number of amounts than the
 target (for `cancel`, than the first item). If `amounts_of` fails, they pass that failure on.

@@ -79,17 +79,15 @@ fn items_outside<T: Copy>(items: [T], stretches: [Stretch]) -> List<T> {
 
 // `removed` has the stretches that cancel, as positions in the original list, from first to last.
 // `remaining` has the other items, in their order.
-pub data Cancellation<T: Owned> { removed: List<Stretch>, remaining: List<T> }
+pub data Cancellation<T> { removed: List<Stretch>, remaining: List<T> }
 
 // Removes stretches that add up to zero in every quantity, so as to leave as few items as possible.
 // What remains has the same totals as `items`, and no stretch of it cancels.
 //
 // The first item decides how many quantities there are. `amounts_of` is called once for each item,
 // from first to last.
-pub fn cancel<T: Copy + Owned, E>(
-  items: [T],
-  amounts_of: fn(T) -> List<Int> fails E,
-) -> Cancellation<T> fails Problem | E {
+pub fn cancel<T: Copy, E>(items: [T], amounts_of: fn(T) -> List<Int> fails E) -> Cancellation<T>
+    fails Problem | E {
   claim succeeds == every item in items {
     amounts_of(item) returns row
       and amounts_of(items[0]) returns first
