@@ -72,6 +72,8 @@ and about 130 bytes each when no running total repeated.
 - `find` and `cancel` fail in the cases above, and in no others. A wrong number of amounts is
   reported for the first item that has one, with its position and both numbers.
 - Both call `amounts_of` once for each item, from first to last, and only stop early if they fail.
+  They never call it again once it has failed or an item is refused, and its failure comes back
+  unchanged.
 - Every call comes to an end without a panic, if your `amounts_of` does. There are two exceptions:
   `count` may panic from 2^32 items on, and `cut_out` does on stretches that break its conditions.
   Those from `most_disjoint` never break them, and no running total can overflow.
@@ -88,8 +90,7 @@ running totals.
   on five million under a limit on CPU time. That catches work that grows with the square of the
   list, on the few shapes of list that are tried, but not code that's just a few times slower.
 - **Memory** was only measured by hand.
-- **Only tests cover** other types of item, the wording of a `Problem`, and that a failure of your
-  `amounts_of` comes back unchanged.
+- **Only tests cover** other types of item, and the wording of a `Problem`.
 - **Checked on every call** are `cut_out`'s conditions, and that the count fits in an Int.
 
 As a check on the claims themselves, the tests compare the whole answer of each call on `Matches`,

@@ -1,7 +1,7 @@
 // Rules about several calls. This file is only here for its proofs, and users can't import it.
 
 import ./matches
-import ./stretches { Matches }
+import ./stretches { Matches, Problem }
 
 // The count equals the number of stretches that listing yields.
 pub fn count_agrees_with_listing(found: Matches) -> Bool {
@@ -49,41 +49,63 @@ pub fn asks_everything(items: [Int], found: Matches) {
 }
 
 // `find` calls `amounts_of` once for each item, from first to last, and only stops early to fail.
-// `answers` has whatever those calls return.
+// It makes no call after one that fails or whose answer it refuses, and passes a failure on
+// unchanged. `answers` has whatever those calls return, and a call fails if it has none.
 //
 // That it ends without a panic is claimed here, since on `find` itself that would also be a claim
 // about each caller's `amounts_of`.
-pub fn find_maps_in_order(items: [Int], target: [Int], answers: [List<Int>]) -> Bool {
+pub fn find_maps_in_order(items: [Int], target: [Int], answers: [List<Int>?]) -> Bool {
   claim result
   claim never panics
   claim terminates
 
-  var seen = List<Int>()
-  _ = stretches.find(items, target, item => {
-    seen.push(item)
-    answers.get(seen.size - 1) else fail NoAnswer {}
-  }) catch _ {
-    return items.starts_with(seen)
+  var calls = Calls {}
+  _ = stretches.find(items, target, item => calls.answer(item, answers)) catch e {
+    return items.starts_with(calls.items) and match e {
+      NoAnswer(failure) => calls.ended_with(failure)
+      Problem(:no_quantities) => calls.items.is_empty()
+      Problem(:wrong_amount_count(wrong)) => calls.ended_at(wrong.item)
+    }
   }
 
-  seen == items
+  calls.items == items and calls.first_failure is none
 }
 
 // So does `cancel`.
-pub fn cancel_maps_in_order(items: [Int], answers: [List<Int>]) -> Bool {
+pub fn cancel_maps_in_order(items: [Int], answers: [List<Int>?]) -> Bool {
   claim result
   claim never panics
   claim terminates
 
-  var seen = List<Int>()
-  _ = stretches.cancel(items, item => {
-    seen.push(item)
-    answers.get(seen.size - 1) else fail NoAnswer {}
-  }) catch _ {
-    return items.starts_with(seen)
+  var calls = Calls {}
+  _ = stretches.cancel(items, item => calls.answer(item, answers)) catch e {
+    return items.starts_with(calls.items) and match e {
+      NoAnswer(failure) => calls.ended_with(failure)
+      Problem(:no_quantities) => calls.ended_at(0)
+      Problem(:wrong_amount_count(wrong)) => calls.ended_at(wrong.item)
+    }
   }
 
-  seen == items
+  calls.items == items and calls.first_failure is none
 }
 
-data NoAnswer {}
+data NoAnswer { call: Size }
+
+// A record of the calls to an `amounts_of`.
+type Calls { items: List<Int> = [], first_failure: NoAnswer? = none }
+
+fn Calls.answer(edit self, item: Int, answers: [List<Int>?]) -> List<Int> {
+  call = @items.size
+  @items.push(item)
+  if call < answers.size and answers[call] is some(row) { return row }
+  if @first_failure is none { @first_failure = NoAnswer { call } }
+  fail NoAnswer { call }
+}
+
+// The last call was the first to fail, and this is its failure.
+fn Calls.ended_with(self, failure: NoAnswer) -> Bool {
+  @first_failure == failure and failure.call == @items.size - 1
+}
+
+// No call failed, and the last was for the item at this position.
+fn Calls.ended_at(self, item: Size) -> Bool { @first_failure is none and item == @items.size - 1 }

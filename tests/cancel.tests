@@ -119,3 +119,17 @@ test "items may borrow, as the lines of a text do" {
   outcome = stretches.cancel("5\n-5\n7".lines(), line => [line.to_int() else fail NotANumber {}])
   expect outcome.remaining == ["7"]
 }
+
+data Unreadable { item: Int }
+
+test "the caller's first failure comes back, and no item is mapped after it" {
+  first_bad = each(1, 2)
+  var seen = List<Int>()
+  expect stretches.cancel([1, 2, 3], item => {
+    seen.push(item)
+    if item >= first_bad { fail Unreadable { item } }
+    [item]
+  }) fails Unreadable { item: first_bad }
+
+  expect seen == List.filled_by(first_bad, at => at + 1)
+}

@@ -155,3 +155,17 @@ test "the caller's own failure passes through" {
     text.to_int() else fail NotANumber {},
   ]) fails NotANumber {}
 }
+
+data Unreadable { item: Int }
+
+test "the caller's first failure comes back, and no item is mapped after it" {
+  first_bad = each(1, 2)
+  var seen = List<Int>()
+  expect stretches.find([1, 2, 3], [0], item => {
+    seen.push(item)
+    if item >= first_bad { fail Unreadable { item } }
+    [item]
+  }) fails Unreadable { item: first_bad }
+
+  expect seen == List.filled_by(first_bad, at => at + 1)
+}
