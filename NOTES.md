@@ -5,6 +5,10 @@
   those that leave the fewest items, so `5, -5, 1, 2, 2` leaves `5`. Canceling from the left would
   leave `1, 2, 2`. The totals are the same either way.
 - **Does "the most that don't overlap" count stretches or items?** We count stretches.
+- **Should `cut_out` accept stretches that overlap, or are out of order?** We panic. So cutting out
+  every listed match works for `5, -5, 7`, and panics for `5, -5, 5`. It could instead fail with a
+  `Problem`, or remove each item that's in any of them. But that can change the list's totals even
+  when each stretch cancels: here it would remove all three items.
 
 ## Rules that must always hold
 1. Every stretch that I'm given has at least one item, and meets my target exactly in every

@@ -53,8 +53,9 @@ An amount can be any Int, and totals are exact even beyond 64 bits. `find` and `
 target (for `cancel`, than the first item). If `amounts_of` fails, they pass that failure on.
 
 Time and memory grow in proportion to the number of amounts, and listing adds a constant time for
-each match. Five million items with three quantities took about two seconds to index or to cancel,
-and about 130 bytes each when no running total repeated.
+each match. Each call on `found` goes over the index again, so keep an answer that you need often.
+Five million items with three quantities took about two seconds to index or to cancel, and about
+130 bytes each when no running total repeated. Each further quantity adds about 16 bytes to that.
 
 ## What's proved
 - Every stretch that's returned is nonempty and meets the target exactly in every quantity.
