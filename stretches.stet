@@ -7,6 +7,7 @@ must only panic explicitly
 
 import ./canceling { is_best_cancellation, keeps_later_rows, none_could_be_split }
 import ./index
+import ./limits { Limits }
 import ./listing
 import ./matches
 import ./stretch { outside, reaches }
@@ -16,6 +17,9 @@ pub type Matches = matches.Matches
 pub type Listing = listing.Listing
 pub type Problem = index.Problem
 pub type WrongAmountCount = index.WrongAmountCount
+
+// This isn't a case of `Problem`, so that a caller who gives no limits never has to handle it.
+pub type BadLimits = limits.BadLimits
 
 // Finds the stretches of `items` whose amounts add up to `target`.
 //
@@ -109,17 +113,73 @@ pub fn cancel<T: Copy, E>(items: [T], amounts_of: fn(T) -> List<Int> fails E) ->
   claim if succeeds and items.is_empty() { result.removed.is_empty() }
   claim if succeeds and items.size > 0 {
     rows = items.map(amounts_of)
-    is_best_cancellation(rows, rows[0].size, result.removed)
+    is_best_cancellation(rows, rows[0].size, rows.size, result.removed)
       and result.remaining.map(amounts_of) == outside(rows, result.removed, rows.size)
   }
 
   // Of the choices that leave as few items, this settles which one it is, and how it's reported.
   claim if succeeds and items.size > 0 {
     rows = items.map(amounts_of)
-    keeps_later_rows(rows, rows[0].size, result.removed)
+    keeps_later_rows(rows, rows[0].size, rows.size, result.removed)
       and none_could_be_split(rows, rows[0].size, result.removed)
   }
 
+  cancel_up_to(items, amounts_of, items.size)
+}
+
+// Like `cancel`, but only removes stretches of at most `most_size` items. Those that touch are
+// measured separately. Size is measured in `items`, so a stretch of what remains may still cancel.
+//
+// It fails with `BadLimits` if `most_size` is below 1, before it looks at any item.
+pub fn cancel_within<T: Copy, E>(
+  items: [T],
+  amounts_of: fn(T) -> List<Int> fails E,
+  most_size: Int,
+) -> Cancellation<T> fails BadLimits | Problem | E {
+  claim succeeds
+    == (most_size >= 1 and every item in items {
+      amounts_of(item) returns row
+        and amounts_of(items[0]) returns first
+        and row.size == first.size > 0
+    })
+
+  claim (fails BadLimits { .. }) == (most_size < 1)
+  claim if fails BadLimits(bad) { bad.least_size is none and bad.most_size == most_size }
+
+  claim if fails :no_quantities {
+    items.size > 0 and amounts_of(items[0]) returns first and first.is_empty()
+  }
+
+  claim if fails :wrong_amount_count(wrong) {
+    wrong.item > 0 and is_first_wrong(items, amounts_of, wrong)
+  }
+
+  claim if succeeds {
+    identical(result.remaining, outside(items, result.removed, items.size))
+  }
+
+  claim if succeeds and items.is_empty() { result.removed.is_empty() }
+  claim if succeeds and items.size > 0 {
+    rows = items.map(amounts_of)
+    is_best_cancellation(rows, rows[0].size, most_size, result.removed)
+      and result.remaining.map(amounts_of) == outside(rows, result.removed, rows.size)
+  }
+
+  // Of the choices that leave as few items, this settles which one it is, and how it's reported.
+  claim if succeeds and items.size > 0 {
+    rows = items.map(amounts_of)
+    keeps_later_rows(rows, rows[0].size, most_size, result.removed)
+      and none_could_be_split(rows, rows[0].size, result.removed)
+  }
+
+  cancel_up_to(items, amounts_of, Limits.new(none, most_size).most)
+}
+
+fn cancel_up_to<T: Copy, E>(
+  items: [T],
+  amounts_of: fn(T) -> List<Int> fails E,
+  most: Int,
+) -> Cancellation<T> fails Problem | E {
   first = items.first() else return Cancellation { removed: [], remaining: [] }
   first_row = amounts_of(first)
   var builder = index.Builder.new(List.filled(first_row.size, 0))
@@ -131,7 +191,7 @@ pub fn cancel<T: Copy, E>(items: [T], amounts_of: fn(T) -> List<Int> fails E) ->
   }
 
   spec rows = builder.rows
-  removed = canceling.self_canceling(builder.finish())
+  removed = canceling.self_canceling(builder.finish(), most)
   proof stretch.cuts_by_position(items, removed, items.size)
   proof stretch.cuts_by_position(rows, removed, items.size)
   Cancellation { remaining: items_outside(items, removed), removed }

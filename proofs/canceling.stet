@@ -3,189 +3,216 @@
 part of canceling
 
 // Where the stretch that's removed at `end` starts, or none if the row before `end` stays.
-spec fn cut_at(index: Index, fewest: [Size], end: Int) -> Size? {
+spec fn cut_at(index: Index, most: Int, fewest: [Size], end: Int) -> Size? {
   if not (0 < end < fewest.size and end < index.previous_equal.size) { return none }
   start = try index.previous_equal[end]
-  if start < end and fewest[start] <= fewest[end - 1] { start } else { none }
+  if start < end and end - start <= most and fewest[start] <= fewest[end - 1] {
+    start
+  } else {
+    none
+  }
 }
 
-spec fn follows_links(index: Index, fewest: [Size]) -> Bool {
+spec fn follows_links(index: Index, most: Int, fewest: [Size]) -> Bool {
   fewest.size > 0 and fewest[0] == 0 and every end in 1..fewest.size {
     fewest[end]
-      == if cut_at(index, fewest, end) is some(start) { fewest[start] } else { fewest[end - 1] + 1 }
+      == if cut_at(index, most, fewest, end) is some(start) {
+        fewest[start]
+      } else {
+        fewest[end - 1] + 1
+      }
   }
 }
 
 // The stretches that would be removed if the list stopped at `end`.
-spec fn cuts(index: Index, fewest: [Size], end: Size) -> [Stretch] {
+spec fn cuts(index: Index, most: Int, fewest: [Size], end: Size) -> [Stretch] {
   decreases end
 
   if end == 0 { return [] }
-  start = cut_at(index, fewest, end) else return cuts(index, fewest, end - 1)
-  cuts(index, fewest, start) + [Stretch { start, end }]
+  start = cut_at(index, most, fewest, end) else return cuts(index, most, fewest, end - 1)
+  cuts(index, most, fewest, start) + [Stretch { start, end }]
 }
 
 // The rows that would then be left.
-spec fn left_at(index: Index, fewest: [Size], end: Int) -> [List<Int>] {
+spec fn left_at(index: Index, most: Int, fewest: [Size], end: Int) -> [List<Int>] {
   decreases end
 
   if not 0 < end <= index.rows.size { return [] }
-  start =
-    cut_at(index, fewest, end) else return left_at(index, fewest, end - 1) + [index.rows[end - 1]]
-  left_at(index, fewest, start)
+  start = cut_at(index, most, fewest, end)
+    else return left_at(index, most, fewest, end - 1) + [index.rows[end - 1]]
+  left_at(index, most, fewest, start)
 }
 
-spec fn is_complete(index: Index, fewest: [Size]) -> Bool {
-  fewest.size == index.rows.size + 1 and follows_links(index, fewest)
+spec fn is_complete(index: Index, most: Int, fewest: [Size]) -> Bool {
+  fewest.size == index.rows.size + 1 and follows_links(index, most, fewest)
 }
 
-proof fn cuts_cancel(index: Index, fewest: [Size], end: Size) {
-  require is_complete(index, fewest), end < fewest.size
+proof fn cuts_cancel(index: Index, most: Int, fewest: [Size], end: Size) {
+  require is_complete(index, most, fewest), end < fewest.size
   decreases end
 
-  claim all_cancel(index.rows, index.target.size, cuts(index, fewest, end))
-  claim every one in cuts(index, fewest, end) { one.end <= end }
-  claim outside(index.rows, cuts(index, fewest, end), end) == left_at(index, fewest, end)
+  claim all_cancel(index.rows, index.target.size, most, cuts(index, most, fewest, end))
+  claim every one in cuts(index, most, fewest, end) { one.end <= end }
+  claim outside(index.rows, cuts(index, most, fewest, end), end)
+    == left_at(index, most, fewest, end)
 
   if end > 0 {
-    cuts_cancel(index, fewest, cut_at(index, fewest, end) else (end - 1))
+    cuts_cancel(index, most, fewest, cut_at(index, most, fewest, end) else (end - 1))
   }
 }
 
-proof fn left_keeps_totals(index: Index, fewest: [Size], end: Int) {
-  require is_complete(index, fewest), 0 <= end < fewest.size
+proof fn left_keeps_totals(index: Index, most: Int, fewest: [Size], end: Int) {
+  require is_complete(index, most, fewest), 0 <= end < fewest.size
   decreases end
 
-  claim left_at(index, fewest, end).size == fewest[end]
+  claim left_at(index, most, fewest, end).size == fewest[end]
   claim every quantity in 0..index.target.size {
-    total(left_at(index, fewest, end), quantity) == total(index.rows[..end], quantity)
+    total(left_at(index, most, fewest, end), quantity) == total(index.rows[..end], quantity)
   }
 
   if end > 0 {
-    left_keeps_totals(index, fewest, cut_at(index, fewest, end) else (end - 1))
+    left_keeps_totals(index, most, fewest, cut_at(index, most, fewest, end) else (end - 1))
   }
 }
 
 // Removing any stretch that cancels, and not just the shortest, is no better than what's chosen.
-proof fn no_cut_is_better(index: Index, fewest: [Size], start: Int, end: Int) {
-  require is_complete(index, fewest), cancels(index.rows, index.target.size, start, end)
+proof fn no_cut_is_better(index: Index, most: Int, fewest: [Size], start: Int, end: Int) {
+  require is_complete(index, most, fewest), cancels(index.rows, index.target.size, start, end)
   decreases end
 
   claim fewest[end] <= fewest[start]
 
   if index.previous_equal[end] is some(previous) and start < previous {
-    no_cut_is_better(index, fewest, start, previous)
+    no_cut_is_better(index, most, fewest, start, previous)
   }
 }
 
-proof fn no_choice_is_better(index: Index, fewest: [Size], other: [Stretch], limit: Int) {
-  require is_complete(index, fewest), 0 <= limit < fewest.size
-  require all_cancel(index.rows, index.target.size, other)
+proof fn no_choice_is_better(
+  index: Index,
+  most: Int,
+  fewest: [Size],
+  other: [Stretch],
+  limit: Int,
+) {
+  require is_complete(index, most, fewest), 0 <= limit < fewest.size
+  require all_cancel(index.rows, index.target.size, most, other)
   require if other.last() is some(last) { last.end <= limit }
   decreases other.size
 
   claim fewest[limit] <= outside(index.rows, other, limit).size
 
   if other.last() is some(last) {
-    no_choice_is_better(index, fewest, other[..other.size - 1], last.start)
-    no_cut_is_better(index, fewest, last.start, last.end)
+    no_choice_is_better(index, most, fewest, other[..other.size - 1], last.start)
+    no_cut_is_better(index, most, fewest, last.start, last.end)
   }
 }
 
 // The boundary at which just the first `count` of the rows in `left_at(end)` had been left.
-spec fn boundary_of(index: Index, fewest: [Size], end: Int, count: Int) -> Int {
+spec fn boundary_of(index: Index, most: Int, fewest: [Size], end: Int, count: Int) -> Int {
   decreases end
 
   if not 0 < end < fewest.size or fewest[end] <= count { return end }
-  boundary_of(index, fewest, cut_at(index, fewest, end) else (end - 1), count)
+  boundary_of(index, most, fewest, cut_at(index, most, fewest, end) else (end - 1), count)
 }
 
-proof fn left_grows(index: Index, fewest: [Size], end: Int, count: Int) {
-  require is_complete(index, fewest), 0 <= end < fewest.size, 0 <= count <= fewest[end]
+proof fn left_grows(index: Index, most: Int, fewest: [Size], end: Int, count: Int) {
+  require is_complete(index, most, fewest), 0 <= end < fewest.size, 0 <= count <= fewest[end]
   decreases end
 
-  spec boundary = boundary_of(index, fewest, end, count)
+  spec boundary = boundary_of(index, most, fewest, end, count)
   claim 0 <= boundary <= end and fewest[boundary] == count
-  claim left_at(index, fewest, boundary).is_prefix_of(left_at(index, fewest, end))
+  claim left_at(index, most, fewest, boundary).is_prefix_of(left_at(index, most, fewest, end))
 
   if fewest[end] > count {
-    left_grows(index, fewest, cut_at(index, fewest, end) else (end - 1), count)
+    left_grows(index, most, fewest, cut_at(index, most, fewest, end) else (end - 1), count)
   }
 }
 
 // If some of what's left canceled, so would the rows that span it, and removing those is better.
-proof fn nothing_left_cancels(index: Index, fewest: [Size], start: Int, end: Int) {
-  require is_complete(index, fewest)
+proof fn nothing_left_cancels(index: Index, most: Int, fewest: [Size], start: Int, end: Int) {
+  require is_complete(index, most, fewest)
 
-  spec left = left_at(index, fewest, index.rows.size)
+  spec left = left_at(index, most, fewest, index.rows.size)
   claim not cancels(left, index.target.size, start, end)
 
-  left_keeps_totals(index, fewest, index.rows.size)
+  left_keeps_totals(index, most, fewest, index.rows.size)
   if cancels(left, index.target.size, start, end) {
-    spec last = boundary_of(index, fewest, index.rows.size, end)
-    left_grows(index, fewest, index.rows.size, end)
-    spec first = boundary_of(index, fewest, last, start)
-    left_grows(index, fewest, last, start)
-    left_keeps_totals(index, fewest, first)
-    left_keeps_totals(index, fewest, last)
-    prove left_at(index, fewest, last) == left[..end]
-    prove left_at(index, fewest, first) == left[..start]
+    spec last = boundary_of(index, most, fewest, index.rows.size, end)
+    left_grows(index, most, fewest, index.rows.size, end)
+    spec first = boundary_of(index, most, fewest, last, start)
+    left_grows(index, most, fewest, last, start)
+    left_keeps_totals(index, most, fewest, first)
+    left_keeps_totals(index, most, fewest, last)
+    prove left_at(index, most, fewest, last) == left[..end]
+    prove left_at(index, most, fewest, first) == left[..start]
 
     // The rows that were removed between the two add nothing to the totals.
     prove cancels(index.rows, index.target.size, first, last)
-    no_cut_is_better(index, fewest, first, last)
+    no_cut_is_better(index, most, fewest, first, last)
   }
 }
 
-proof fn cuts_are_best(index: Index, fewest: [Size]) {
-  require is_complete(index, fewest)
+proof fn cuts_are_best(index: Index, most: Int, fewest: [Size]) {
+  require is_complete(index, most, fewest)
 
-  claim is_best_cancellation(index.rows, index.target.size, cuts(index, fewest, fewest.size - 1))
+  claim is_best_cancellation(
+    index.rows,
+    index.target.size,
+    most,
+    cuts(index, most, fewest, fewest.size - 1),
+  )
 
   spec size = index.rows.size
-  cuts_cancel(index, fewest, fewest.size - 1)
-  left_keeps_totals(index, fewest, size)
+  cuts_cancel(index, most, fewest, fewest.size - 1)
+  left_keeps_totals(index, most, fewest, size)
   prove every start: Int, end: Int {
-    not cancels(left_at(index, fewest, size), index.target.size, start, end)
+    not cancels(left_at(index, most, fewest, size), index.target.size, start, end)
   } by {
-    nothing_left_cancels(index, fewest, start, end)
+    nothing_left_cancels(index, most, fewest, start, end)
   }
 
   prove every other: List<Stretch> {
-    if all_cancel(index.rows, index.target.size, other) {
+    if all_cancel(index.rows, index.target.size, most, other) {
       fewest[size] <= outside(index.rows, other, size).size
     }
   } by {
-    no_choice_is_better(index, fewest, other, size)
+    no_choice_is_better(index, most, fewest, other, size)
   }
 }
 
-proof fn cuts_cannot_be_split(index: Index, fewest: [Size], end: Size) {
-  require is_complete(index, fewest), end < fewest.size
+proof fn cuts_cannot_be_split(index: Index, most: Int, fewest: [Size], end: Size) {
+  require is_complete(index, most, fewest), end < fewest.size
   decreases end
 
-  claim none_could_be_split(index.rows, index.target.size, cuts(index, fewest, end))
+  claim none_could_be_split(index.rows, index.target.size, cuts(index, most, fewest, end))
 
   if end > 0 {
-    cuts_cannot_be_split(index, fewest, cut_at(index, fewest, end) else (end - 1))
+    cuts_cannot_be_split(index, most, fewest, cut_at(index, most, fewest, end) else (end - 1))
   }
 }
 
 // Goes back from `limit` through both choices, which agree until `at`. A stretch is only removed if
 // that's strictly better than keeping its last row, so the other choice falls behind there.
-proof fn keeping_is_worse(index: Index, fewest: [Size], other: [Stretch], limit: Size, at: Int) {
-  require is_complete(index, fewest), limit < fewest.size
-  require all_cancel(index.rows, index.target.size, other)
+proof fn keeping_is_worse(
+  index: Index,
+  most: Int,
+  fewest: [Size],
+  other: [Stretch],
+  limit: Size,
+  at: Int,
+) {
+  require is_complete(index, most, fewest), limit < fewest.size
+  require all_cancel(index.rows, index.target.size, most, other)
   require every one in other { one.end <= limit }
-  require is_last_to_remove(cuts(index, fewest, limit), other, at, limit)
+  require is_last_to_remove(cuts(index, most, fewest, limit), other, at, limit)
   decreases limit
 
   claim fewest[limit] < outside(index.rows, other, limit).size
 
-  cuts_cancel(index, fewest, limit)
+  cuts_cancel(index, most, fewest, limit)
   prove 0 <= at < limit
-  if cut_at(index, fewest, limit) is some(start) {
-    cuts_cancel(index, fewest, start)
+  if cut_at(index, most, fewest, limit) is some(start) {
+    cuts_cancel(index, most, fewest, start)
     if other.last() is some(last) and last.end == limit {
       // The other choice ends with a stretch that's at least as long. Take ours off the end of it.
       spec rest = other[..other.size - 1]
@@ -199,38 +226,39 @@ proof fn keeping_is_worse(index: Index, fewest: [Size], other: [Stretch], limit:
 
       prove every row in 0..start { covers(shorter, row) == covers(other, row) }
       prove every row in 0..start {
-        covers(cuts(index, fewest, start), row) == covers(cuts(index, fewest, limit), row)
+        covers(cuts(index, most, fewest, start), row)
+          == covers(cuts(index, most, fewest, limit), row)
       }
 
       prove outside(index.rows, shorter, start).size == outside(index.rows, other, limit).size
-      keeping_is_worse(index, fewest, shorter, start, at)
+      keeping_is_worse(index, most, fewest, shorter, start, at)
     } else {
-      no_choice_is_better(index, fewest, other, limit - 1)
+      no_choice_is_better(index, most, fewest, other, limit - 1)
     }
   } else {
-    cuts_cancel(index, fewest, limit - 1)
-    prove not covers(cuts(index, fewest, limit), limit - 1)
+    cuts_cancel(index, most, fewest, limit - 1)
+    prove not covers(cuts(index, most, fewest, limit), limit - 1)
     prove not covers(other, limit - 1)
     prove every one in other { one.end < limit }
-    keeping_is_worse(index, fewest, other, limit - 1, at)
+    keeping_is_worse(index, most, fewest, other, limit - 1, at)
   }
 }
 
-proof fn cuts_keep_later_rows(index: Index, fewest: [Size]) {
-  require is_complete(index, fewest)
+proof fn cuts_keep_later_rows(index: Index, most: Int, fewest: [Size]) {
+  require is_complete(index, most, fewest)
 
-  spec removed = cuts(index, fewest, fewest.size - 1)
-  claim keeps_later_rows(index.rows, index.target.size, removed)
+  spec removed = cuts(index, most, fewest, fewest.size - 1)
+  claim keeps_later_rows(index.rows, index.target.size, most, removed)
 
   spec size = index.rows.size
-  cuts_cancel(index, fewest, fewest.size - 1)
-  left_keeps_totals(index, fewest, size)
+  cuts_cancel(index, most, fewest, fewest.size - 1)
+  left_keeps_totals(index, most, fewest, size)
   prove every other: List<Stretch>, at: Int {
-    if all_cancel(index.rows, index.target.size, other)
+    if all_cancel(index.rows, index.target.size, most, other)
         and is_last_to_remove(removed, other, at, size) {
       fewest[size] < outside(index.rows, other, size).size
     }
   } by {
-    keeping_is_worse(index, fewest, other, fewest.size - 1, at)
+    keeping_is_worse(index, most, fewest, other, fewest.size - 1, at)
   }
 }

@@ -29,6 +29,10 @@ pub fn Sample.to_case(self) -> Case {
   }
 }
 
+// Any limit that's allowed, and one that's about the size of a crowded case or less.
+pub type Limit = Int where it >= 1
+pub type NearLimit = Int where 1 <= it <= 42
+
 // Forty rows of small amounts, so that matches often overlap, nest, touch and tie.
 pub fn crowded_case(seed: u64) -> Case {
   var rng = random.new(seed)
@@ -103,14 +107,14 @@ pub fn most_disjoint_count(stretches: [Stretch], size: Size) -> Int {
   most_from[0]
 }
 
-// The fewest rows that can be left by removing stretches that add up to zero.
-pub fn fewest_left(rows: [List<Int>], quantities: Size) -> Int {
+// The fewest rows that can be left by removing stretches of up to `most` rows that add up to zero.
+pub fn fewest_left(rows: [List<Int>], quantities: Size, most: Int) -> Int {
   zero = List.filled(quantities, i128(0))
   var left_from = List.filled(rows.size + 1, 0)
   for start in reverse 0..rows.size {
     left_from[start] = left_from[start + 1] + 1
     for end in start + 1..=rows.size {
-      if totals(rows[start..end], quantities) == zero {
+      if end - start <= most and totals(rows[start..end], quantities) == zero {
         left_from[start] = min(left_from[start], left_from[end])
       }
     }
@@ -133,13 +137,15 @@ pub fn most_disjoint(stretches: [Stretch], size: Size) -> List<Stretch> {
 }
 
 // The positions that stay. Of the ways that leave the fewest, it's the one that keeps later items.
-pub fn positions_left(rows: [List<Int>], quantities: Size) -> List<Int> {
+pub fn positions_left(rows: [List<Int>], quantities: Size, most: Int) -> List<Int> {
   zero = List.filled(quantities, i128(0))
   var best_before: List<List<Int>> = [[]]
   for end in 1..=rows.size {
     var ways: List<List<Int>> = [best_before[end - 1] + [end - 1]]
     for start in 0..end {
-      if totals(rows[start..end], quantities) == zero { ways.push(best_before[start]) }
+      if end - start <= most and totals(rows[start..end], quantities) == zero {
+        ways.push(best_before[start])
+      }
     }
 
     best_before.push(ways.max_by(way => (-way.size, way.reversed())) else [])

@@ -1,0 +1,77 @@
+// Examples of canceling with a limit. cancel.tests compares it with the model.
+
+import stretches { BadLimits, Cancellation, Stretch, WrongAmountCount }
+
+fn cancel(amounts: [Int], most_size: Int) -> Cancellation<Int> {
+  stretches.cancel_within(amounts, amount => [amount], most_size)
+}
+
+fn cancel_rows(rows: [List<Int>], most_size: Int) -> Cancellation<List<Int>> {
+  stretches.cancel_within(rows, row => row, most_size)
+}
+
+fn span(start: Size, end: Size) -> Stretch { Stretch { start, end } }
+
+test "a limit can change which of two stretches that overlap is removed" {
+  expect cancel([5, -5, 1, 2, 2], each(4, Int.max_value()))
+    == Cancellation { removed: [span(1, 5)], remaining: [5] }
+  expect cancel([5, -5, 1, 2, 2], 3) == Cancellation { removed: [span(0, 2)], remaining: [1, 2, 2] }
+}
+
+test "items that were too far apart stay, even if all between them goes" {
+  expect cancel([5, 3, -3, -5], 4) == Cancellation { removed: [span(0, 4)], remaining: [] }
+  expect cancel([5, 3, -3, -5], each(3, 2))
+    == Cancellation { removed: [span(1, 3)], remaining: [5, -5] }
+}
+
+test "stretches that touch are measured separately, and the later item still stays" {
+  amounts: List<Int> = [5, -5, 5, 0, 7, -7]
+  expect cancel(amounts, 2)
+    == Cancellation { removed: [span(0, 2), span(3, 4), span(4, 6)], remaining: [5] }
+  expect cancel(amounts, 1) == Cancellation { removed: [span(3, 4)], remaining: [5, -5, 5, 7, -7] }
+}
+
+test "size counts items, however many quantities they have" {
+  rows: List<List<Int>> = [[2, 1], [-2, 0], [0, -1], [4, 2], [-4, -2]]
+  expect cancel_rows(rows, 2) == Cancellation { removed: [span(3, 5)], remaining: rows[..3] }
+  expect cancel_rows(rows, 3) == Cancellation { removed: [span(0, 3), span(3, 5)], remaining: [] }
+}
+
+test "a limit below 1 is refused before any item is mapped, even for an empty list" {
+  amounts: List<Int> = each([1, -1], [])
+  most_size = each(0, -1, Int.min_value())
+  var seen = List<Int>()
+  expect stretches.cancel_within(amounts, amount => {
+    seen.push(amount)
+    [amount]
+  }, most_size) fails BadLimits { least_size: none, most_size }
+
+  expect seen.is_empty()
+}
+
+test "the refusal says what was given" {
+  expect "{BadLimits { least_size: none, most_size: 0 }}"
+    == "the most size is 0, and has to be at least 1"
+}
+
+test "the other refusals are as they are without a limit" {
+  expect cancel_rows([[], []], 1) fails :no_quantities
+  expect cancel_rows([[1], [-1], [0, 0]], 1) fails :wrong_amount_count(WrongAmountCount {
+    item: 2,
+    expected: 1,
+    found: 2,
+  })
+}
+
+data Unreadable { item: Int }
+
+test "items are mapped once each, in order, until the caller's first failure" {
+  var seen = List<Int>()
+  expect stretches.cancel_within([1, 2, 3, 4], item => {
+    seen.push(item)
+    if item >= 3 { fail Unreadable { item } }
+    [item]
+  }, 1) fails Unreadable { item: 3 }
+
+  expect seen == [1, 2, 3]
+}
