@@ -1,15 +1,22 @@
 // What it means to count matches, and why following links counts them. This is all proof code.
 
-import ./stretch { cancels, reaches, starts_differ_by_nothing }
+import ./limits { Limits }
+import ./stretch { cancels, is_match, starts_differ_by_nothing }
 
-// The number of stretches that reach the target, end at `end` and start before `limit`.
-pub spec fn matches_at(rows: [List<Int>], target: [Int], end: Int, limit: Int) -> Int {
-  range_list(0, limit).count(start => reaches(rows, target, start, end))
+// The number of matches that end at `end` and start before `limit`.
+pub spec fn matches_at(
+  rows: [List<Int>],
+  target: [Int],
+  limits: Limits,
+  end: Int,
+  limit: Int,
+) -> Int {
+  range_list(0, limit).count(start => is_match(rows, target, limits, start, end))
 }
 
-// The number of stretches that reach the target and end before `limit`.
-pub spec fn matches_before(rows: [List<Int>], target: [Int], limit: Int) -> Int {
-  range_list(0, limit).sum(end => matches_at(rows, target, end, end))
+// The number of matches that end before `limit`.
+pub spec fn matches_before(rows: [List<Int>], target: [Int], limits: Limits, limit: Int) -> Int {
+  range_list(0, limit).sum(end => matches_at(rows, target, limits, end, end))
 }
 
 // The number of stretches that cancel, end at `end` and start before `limit`.
@@ -19,25 +26,33 @@ pub spec fn cancels_at(rows: [List<Int>], quantities: Int, end: Int, limit: Int)
 
 // If `link` is the last start before `limit` that matches, the matches are that one, and one for
 // each stretch that cancels and ends there.
-pub proof fn matches_by_link(rows: [List<Int>], target: [Int], end: Int, limit: Int, link: Size?) {
+pub proof fn matches_by_link(
+  rows: [List<Int>],
+  target: [Int],
+  limits: Limits,
+  end: Int,
+  limit: Int,
+  link: Size?,
+) {
   require 0 <= limit
-  require if link is some(start) { start < limit and reaches(rows, target, start, end) }
+  require if link is some(start) { start < limit and is_match(rows, target, limits, start, end) }
   require every start in 0..limit {
-    if reaches(rows, target, start, end) { link is some(last) and start <= last }
+    if is_match(rows, target, limits, start, end) { link is some(last) and start <= last }
   }
 
   claim if link is some(start) {
-    matches_at(rows, target, end, limit) == matches_at(rows, target, end, start + 1)
-      and matches_at(rows, target, end, limit) == cancels_at(rows, target.size, start, start) + 1
+    matches_at(rows, target, limits, end, limit) == matches_at(rows, target, limits, end, start + 1)
+      and matches_at(rows, target, limits, end, limit)
+        == cancels_at(rows, target.size, start, start) + 1
   } else {
-    matches_at(rows, target, end, limit) == 0
+    matches_at(rows, target, limits, end, limit) == 0
   }
 
   if link is some(start) {
     starts_differ_by_nothing(rows, target, start, end)
 
     prove every at in start + 1..limit + 1 {
-      matches_at(rows, target, end, at) == matches_at(rows, target, end, start) + 1
+      matches_at(rows, target, limits, end, at) == matches_at(rows, target, limits, end, start) + 1
     }
   }
 }

@@ -3,10 +3,13 @@
 // A stretch reaches the target exactly when the running totals at its two ends differ by the
 // target. So for each boundary, it's enough to know the nearest start that reaches the target, and
 // the previous boundary that has the same running totals. Following the second link from the first
-// visits every start that matches.
+// visits every start that matches. With limits, the first link skips the starts that are too near,
+// and the walk ends at one that's too far.
 
 import ./counting { cancels_at }
-import ./stretch { cancels, reaches, total }
+import ./limits { Limits, no_limits }
+import ./narrowing
+import ./stretch { cancels, is_match, total }
 
 // Why a list or a target was refused. `item` is a position in the list.
 pub type Problem = no_quantities | wrong_amount_count(WrongAmountCount)
@@ -26,15 +29,18 @@ pub type Index {
   pub readonly nearest_start: List<Size?>,
   pub readonly previous_equal: List<Size?>,
   pub readonly target: List<Int>,
+  pub readonly limits: Limits,
   pub readonly rows: ProofOnly<List<List<Int>>>,
 }
   claim @nearest_start.size == @rows.size + 1 and @previous_equal.size == @rows.size + 1
   claim every end, link in @nearest_start {
-    if link is some(start) { reaches(@rows, @target, start, end) }
+    if link is some(start) { is_match(@rows, @target, @limits, start, end) }
   }
   claim every end, link in @nearest_start {
     every start in 0..end {
-      if reaches(@rows, @target, start, end) { link is some(nearest) and start <= nearest }
+      if is_match(@rows, @target, @limits, start, end) {
+        link is some(nearest) and start <= nearest
+      }
     }
   }
   claim every end, link in @previous_equal {
@@ -45,6 +51,22 @@ pub type Index {
       if cancels(@rows, @target.size, start, end) { link is some(nearest) and start <= nearest }
     }
   }
+
+// The same index, for just the matches that are within the limits.
+pub fn Index.within(take self, limits: Limits) -> Index {
+  proved require @limits == no_limits
+  claim result.rows == old @rows and result.target == old @target and result.limits == limits
+
+  nearest_start = narrowing.nearest_starts(@nearest_start, @first_equal_boundaries(), limits)
+  Index { ..self, nearest_start, limits }
+}
+
+// Item i is where the longest match that ends at `i + @limits.most` starts, if any match ends
+// there. It's empty for a list that's shorter than the limit, so it costs nothing without one.
+pub fn Index.farthest_starts(self) -> List<Size?> {
+  if @limits.most >= @nearest_start.size { return [] }
+  narrowing.farthest_starts(@nearest_start, @first_equal_boundaries(), @limits.most)
+}
 
 // For each boundary, the number of earlier ones that have the same running totals.
 pub fn Index.earlier_equal_counts(self) -> List<Size> {
@@ -155,12 +177,13 @@ pub fn Builder.add(edit self, row: List<Int>) fails Problem {
 }
 
 pub fn Builder.finish(take self) -> Index {
-  claim result.rows == old @rows and result.target == old @target
+  claim result.rows == old @rows and result.target == old @target and result.limits == no_limits
 
   Index {
     nearest_start: @nearest_start,
     previous_equal: @previous_equal,
     target: @target,
+    limits: no_limits,
     rows: @rows,
   }
 }

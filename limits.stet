@@ -3,6 +3,9 @@
 // Both are inclusive.
 pub data Limits { least: Int, most: Int } where 1 <= least <= most
 
+// No list is long enough for these to shut anything out.
+pub const no_limits = Limits { least: 1, most: Int.max_value() }
+
 // The limits that were refused, as they were given. One that was left out is none.
 pub data BadLimits { least_size: Int?, most_size: Int? }
 
@@ -22,4 +25,16 @@ pub fn Limits.new(least_size: Int?, most_size: Int?) -> Limits fails BadLimits {
   most = most_size else Int.max_value()
   if not 1 <= least <= most { fail BadLimits { least_size, most_size } }
   Limits { least, most }
+}
+
+// Neither limit is below 1, and the least isn't above the most.
+pub spec fn are_allowed(least_size: Int?, most_size: Int?) -> Bool {
+  (if least_size is some(least) { least >= 1 })
+    and (if most_size is some(most) { most >= 1 })
+    and if least_size is some(least) and most_size is some(most) { least <= most }
+}
+
+// A stretch of this size is within each of the limits that was given.
+pub spec fn is_within(size: Int, least_size: Int?, most_size: Int?) -> Bool {
+  (if least_size is some(least) { size >= least }) and if most_size is some(most) { size <= most }
 }

@@ -2,40 +2,42 @@
 
 import ./counting { matches_at, matches_before, matches_by_link }
 import ./index { Index }
-import ./stretch { Stretch, reaches, starts_differ_by_nothing }
+import ./stretch { Stretch, is_match, starts_differ_by_nothing }
 
 // An iterator over matches. `start` is that of the next match at `end`, if any is left there.
 pub type Listing { index: read Index, end: Size, start: Size? }
   claim @end <= @index.rows.size
-  claim if @start is some(start) { reaches(@index.rows, @index.target, start, @end) }
+  claim if @start is some(start) {
+    is_match(@index.rows, @index.target, @index.limits, start, @end)
+  }
 
 internal fn Listing.of(index: read Index) -> Listing {
   claim every start: Int, end: Int {
-    result.will_yield(start, end) == reaches(index.rows, index.target, start, end)
+    result.will_yield(start, end) == is_match(index.rows, index.target, index.limits, start, end)
   }
 
-  claim result.left() == matches_before(index.rows, index.target, index.rows.size + 1)
+  claim result.left() == matches_before(index.rows, index.target, index.limits, index.rows.size + 1)
 
   Listing { index, end: 0, start: none }
 }
 
 // The stretch from `start` to `end` is a match that hasn't been yielded yet.
 pub spec fn Listing.will_yield(self, start: Int, end: Int) -> Bool {
-  reaches(@index.rows, @index.target, start, end)
+  is_match(@index.rows, @index.target, @index.limits, start, end)
     and (end > @end or (end == @end and @start is some(next) and start <= next))
 }
 
 // The number of matches that haven't been yielded yet.
 pub spec fn Listing.left(self) -> Int {
   here = if @start is some(next) {
-    matches_at(@index.rows, @index.target, @end, next + 1)
+    matches_at(@index.rows, @index.target, @index.limits, @end, next + 1)
   } else {
     0
   }
 
   here
-    + matches_before(@index.rows, @index.target, @index.rows.size + 1)
-    - matches_before(@index.rows, @index.target, @end + 1)
+    + matches_before(@index.rows, @index.target, @index.limits, @index.rows.size + 1)
+    - matches_before(@index.rows, @index.target, @index.limits, @end + 1)
 }
 
 // `for`, `list()` and a caller's own calls all go through this `next`, so the claims belong here.
@@ -79,16 +81,17 @@ pub Listing is Iterator {
 
       if @start is some(start) {
         proof starts_differ_by_nothing(@index.rows, @index.target, start, @end)
-        proof matches_by_link(@index.rows, @index.target, @end, start + 1, start)
+        proof matches_by_link(@index.rows, @index.target, @index.limits, @end, start + 1, start)
         @start = @index.previous_equal[start]
-        proof matches_by_link(@index.rows, @index.target, @end, start, @start)
+        if @start is some(next) and @end - next > @index.limits.most { @start = none }
+        proof matches_by_link(@index.rows, @index.target, @index.limits, @end, start, @start)
         return Stretch { start, end: @end }
       }
 
       if @end + 1 == @index.nearest_start.size { return none }
       @end += 1
       @start = @index.nearest_start[@end]
-      proof matches_by_link(@index.rows, @index.target, @end, @end, @start)
+      proof matches_by_link(@index.rows, @index.target, @index.limits, @end, @end, @start)
     }
   }
 }

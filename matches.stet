@@ -1,9 +1,9 @@
-// Answers questions about the stretches that reach a target.
+// Answers questions about the stretches that reach a target, and are within any limits.
 
 import ./counting { matches_before }
 import ./index { Index }
 import ./listing { Listing }
-import ./stretch { Stretch, are_in_order, reaches }
+import ./stretch { Stretch, are_in_order, is_match }
 
 // The stretches of one list that reach one target. It doesn't hold on to the list.
 pub type Matches { index: Index }
@@ -12,12 +12,12 @@ internal fn Matches.of(take index: Index) -> Matches { Matches { index } }
 
 // The items from `start` up to `end` are a match.
 pub spec fn Matches.has(self, start: Int, end: Int) -> Bool {
-  reaches(@index.rows, @index.target, start, end)
+  is_match(@index.rows, @index.target, @index.limits, start, end)
 }
 
 // The number of pairs of a start and an end that are a match.
 pub spec fn Matches.exact_count(self) -> Int {
-  matches_before(@index.rows, @index.target, @index.rows.size + 1)
+  matches_before(@index.rows, @index.target, @index.limits, @index.rows.size + 1)
 }
 
 // The number of matches, including those that overlap. It doesn't have to list them. It panics if
@@ -29,13 +29,15 @@ pub fn Matches.count(self) -> Int {
   claim terminates
 
   repeats = @index.earlier_equal_counts()
+  farthest = @index.farthest_starts()
   var count = 0
   for end, link in @index.nearest_start {
     invariant 0 <= 2 * count <= end * (end - 1)
 
-    proof counting.matches_by_link(@index.rows, @index.target, end, end, link)
+    proof counting.matches_by_link(@index.rows, @index.target, @index.limits, end, end, link)
     start = link else continue
-    count = count.checked_add(repeats[start] + 1) else count_is_too_large()
+    too_long = if @farthest_start(farthest, end) is some(first) { repeats[first] } else { 0 }
+    count = count.checked_add(repeats[start] + 1 - too_long) else count_is_too_large()
   }
 
   count
@@ -96,6 +98,7 @@ pub fn Matches.longest(self) -> Stretch? {
   claim terminates
 
   firsts = @index.first_equal_boundaries()
+  farthest = @index.farthest_starts()
   var best: Stretch? = none
   for end, link in @index.nearest_start {
     invariant if best is some(known) { @has(known.start, known.end) and known.end < end }
@@ -106,12 +109,17 @@ pub fn Matches.longest(self) -> Stretch? {
     }
 
     nearest = link else continue
-    start = firsts[nearest]
+    start = @farthest_start(farthest, end) else firsts[nearest]
     if best is some(known) and known.size() >= end - start { continue }
     best = Stretch { start, end }
   }
 
   best
+}
+
+// Where the longest match at `end` starts, or none if the limit can't shut any out there.
+fn Matches.farthest_start(self, farthest: [Size?], end: Size) -> Size? {
+  if end < @index.limits.most { none } else { farthest[end - @index.limits.most] }
 }
 
 // As many matches as can be chosen with no item in two of them, from first to last. Each ends as

@@ -3,6 +3,8 @@
 // A *row* is one item's amounts, with one amount for each quantity. A *boundary* is a position
 // between items: boundary 0 is before the first item, and boundary n is after the nth.
 
+import ./limits { Limits }
+
 // The consecutive items `items[start..end]`. A stretch is never empty.
 pub data Stretch { start: Size, end: Size } where start < end
 
@@ -31,6 +33,17 @@ pub spec fn total(rows: [List<Int>], quantity: Int) -> Int {
 pub spec fn reaches(rows: [List<Int>], target: [Int], start: Int, end: Int) -> Bool {
   0 <= start < end <= rows.size
     and every quantity in 0..target.size { total(rows[start..end], quantity) == target[quantity] }
+}
+
+// `rows[start..end]` reaches the target, and its size is within the limits.
+pub spec fn is_match(
+  rows: [List<Int>],
+  target: [Int],
+  limits: Limits,
+  start: Int,
+  end: Int,
+) -> Bool {
+  reaches(rows, target, start, end) and limits.least <= end - start <= limits.most
 }
 
 // `rows[start..end]` isn't empty, and adds up to zero in every quantity.

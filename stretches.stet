@@ -7,7 +7,7 @@ must only panic explicitly
 
 import ./canceling { is_best_cancellation, keeps_later_rows, none_could_be_split }
 import ./index
-import ./limits { Limits }
+import ./limits { Limits, are_allowed, is_within }
 import ./listing
 import ./matches
 import ./stretch { outside, reaches }
@@ -41,6 +41,46 @@ pub fn find<T, E>(items: [T], target: [Int], amounts_of: fn(T) -> List<Int> fail
     }
   }
 
+  Matches.of(index_of(items, target, amounts_of))
+}
+
+// Like `find`, but a match also has at least `least_size` items, and at most `most_size`. Either
+// may be left out, or be longer than the list.
+//
+// It fails with `BadLimits` if one is below 1 or the least is above the most, before it looks at
+// any item.
+pub fn find_within<T, E>(
+  items: [T],
+  target: [Int],
+  amounts_of: fn(T) -> List<Int> fails E,
+  least_size: Int? = none,
+  most_size: Int? = none,
+) -> Matches fails BadLimits | Problem | E {
+  claim succeeds
+    == (are_allowed(least_size, most_size)
+      and target.size > 0
+      and every item in items { amounts_of(item) returns row and row.size == target.size })
+  claim (fails BadLimits { .. }) == not are_allowed(least_size, most_size)
+  claim if fails BadLimits(bad) { bad.least_size == least_size and bad.most_size == most_size }
+  claim if fails :no_quantities { target.is_empty() }
+  claim if fails :wrong_amount_count(wrong) {
+    wrong.expected == target.size > 0 and is_first_wrong(items, amounts_of, wrong)
+  }
+
+  claim if succeeds {
+    every start: Int, end: Int {
+      result.has(start, end)
+        == (reaches(items.map(amounts_of), target, start, end)
+          and is_within(end - start, least_size, most_size))
+    }
+  }
+
+  allowed = Limits.new(least_size, most_size)
+  Matches.of(index_of(items, target, amounts_of).within(allowed))
+}
+
+fn index_of<T, E>(items: [T], target: [Int], amounts_of: fn(T) -> List<Int> fails E) -> index.Index
+    fails Problem | E {
   var builder = index.Builder.new(target)
   for at, item in items {
     invariant builder.target == target and builder.rows == items[..at].map(amounts_of)
@@ -48,7 +88,7 @@ pub fn find<T, E>(items: [T], target: [Int], amounts_of: fn(T) -> List<Int> fail
     builder.add(amounts_of(item))
   }
 
-  Matches.of(builder.finish())
+  builder.finish()
 }
 
 // The items that aren't in any of the stretches, in their order.

@@ -1,5 +1,5 @@
 import stretches { Matches, Problem, Stretch, WrongAmountCount }
-import ./model { Case, Sample }
+import ./model { Case, Limit, NearLimit, Sample }
 
 fn find(amounts: [Int], target: Int) -> Matches {
   stretches.find(amounts, [target], amount => [amount])
@@ -12,7 +12,15 @@ fn find_rows(rows: [List<Int>], target: [Int]) -> Matches {
 fn span(start: Size, end: Size) -> Stretch { Stretch { start, end } }
 
 fn expect_agrees_with_model(case: Case) {
-  found = find_rows(case.rows, case.target)
+  expect_answers_as_model(find_rows(case.rows, case.target), case)
+}
+
+fn expect_agrees_within_limits(case: Case) {
+  found = stretches.find_within(case.rows, case.target, row => row, case.least_size, case.most_size)
+  expect_answers_as_model(found, case)
+}
+
+fn expect_answers_as_model(found: Matches, case: Case) {
   expected = case.matches()
   expect found.iter().list() == expected
   expect found.count() == expected.size
@@ -36,6 +44,32 @@ test "agrees with the model on generated cases" (sample: Sample) {
 
 test "agrees with the model on crowded cases" (seed: u64) {
   expect_agrees_with_model(model.crowded_case(seed))
+}
+
+test "agrees with the model on every small case, with every pair of limits" {
+  least = each(1..=6)
+  for case in model.small_cases() {
+    if least > case.rows.size + 1 { continue }
+    for most in least..=case.rows.size + 1 {
+      expect_agrees_within_limits(case.limited(least, most))
+    }
+  }
+}
+
+test "agrees with the model on generated cases, with limits" (
+  sample: Sample,
+  least: Limit?,
+  most: Limit?,
+) {
+  expect_agrees_within_limits(sample.to_case().limited(least, most))
+}
+
+test "agrees with the model on crowded cases, with limits" (
+  seed: u64,
+  least: NearLimit?,
+  most: NearLimit?,
+) {
+  expect_agrees_within_limits(model.crowded_case(seed).limited(least, most))
 }
 
 test "matches are listed by where they end, and then shortest first" {

@@ -1,5 +1,5 @@
 // Which types of item the calls accept. A generic function is checked against its signature, so the
-// two here stop compiling if a call ever asks more of an item than they do.
+// ones here stop compiling if a call ever asks more of an item than they do.
 
 import stretches { Cancellation, Matches, Stretch }
 
@@ -8,10 +8,16 @@ fn find_any<T>(items: [T], amount_of: fn(T) -> Int) -> Matches {
   stretches.find(items, [0], item => [amount_of(item)])
 }
 
+// Nor does `find_within`.
+fn find_any_pair<T>(items: [T], amount_of: fn(T) -> Int) -> Matches {
+  stretches.find_within(items, [0], item => [amount_of(item)], most_size: 2)
+}
+
 // The calls that return items only have to copy them. The first two of `items` have to cancel.
 fn expect_only_the_last_stays<T: Copy>(items: [T], amount_of: fn(T) -> Int) {
   pair = [Stretch { start: 0, end: 2 }]
   expect find_any(items, amount_of).most_disjoint() == pair
+  expect find_any_pair(items, amount_of).most_disjoint() == pair
   expect stretches.cut_out(items, pair).map(amount_of) == [7]
 
   outcome: Cancellation<T> = stretches.cancel(items, item => [amount_of(item)])

@@ -4,7 +4,12 @@
 import random
 import stretches { Stretch }
 
-pub data Case { rows: List<List<Int>>, target: List<Int> }
+pub data Case {
+  rows: List<List<Int>>,
+  target: List<Int>,
+  least_size: Int? = none,
+  most_size: Int? = none,
+}
 
 // Few values, so that stretches often match. The extremes take running totals past 64 bits.
 table Amount | value: Int {
@@ -73,6 +78,15 @@ pub fn small_cases() -> List<Case> {
   cases
 }
 
+// The same case with these limits, which trade places if the least is above the most.
+pub fn Case.limited(self, least_size: Int?, most_size: Int?) -> Case {
+  if least_size is some(least) and most_size is some(most) and least > most {
+    return Case { ..self, least_size: most, most_size: least }
+  }
+
+  Case { ..self, least_size, most_size }
+}
+
 pub fn totals(rows: [List<Int>], quantities: Size) -> List<i128> {
   var sums = List.filled(quantities, i128(0))
   for row in rows {
@@ -88,6 +102,8 @@ pub fn Case.matches(self) -> List<Stretch> {
   var found = List<Stretch>()
   for end in 0..=@rows.size {
     for start in reverse 0..end {
+      if @least_size is some(least) and end - start < least { continue }
+      if @most_size is some(most) and end - start > most { continue }
       if totals(@rows[start..end], @target.size) == wanted { found.push(Stretch { start, end }) }
     }
   }

@@ -1,0 +1,127 @@
+// Examples of finding with limits. find.tests compares it with the model.
+
+import stretches { BadLimits, Matches, Stretch, WrongAmountCount }
+
+fn find(amounts: [Int], target: Int, least: Int? = none, most: Int? = none) -> Matches {
+  stretches.find_within(amounts, [target], amount => [amount], least_size: least, most_size: most)
+}
+
+fn span(start: Size, end: Size) -> Stretch { Stretch { start, end } }
+
+const alternating: List<Int> = [1, -1, 1, -1, 1, -1]
+
+test "every call answers for just the matches within both limits" {
+  found = find(alternating, 0, least: 3, most: 4)
+  expect found.count() == 3
+  expect found.iter().list() == [span(0, 4), span(1, 5), span(2, 6)]
+  expect found.longest() == span(0, 4) and found.shortest() == span(0, 4)
+  expect found.most_disjoint() == [span(0, 4)]
+}
+
+test "the longest may be part of a stretch that's too long" {
+  found = find(alternating, 0, most: 3)
+  expect found.count() == 5 and found.longest() == span(0, 2)
+}
+
+test "the shortest may contain a stretch that's too short" {
+  found = find(alternating, 0, least: 3)
+  expect found.count() == 4
+  expect found.longest() == span(0, 6) and found.shortest() == span(0, 4)
+}
+
+test "limits may leave no match" {
+  found = each(
+    find(alternating, 0, least: 3, most: 3),
+    find(alternating, 0, least: 7),
+    find(alternating, 0, least: Int.max_value()),
+  )
+  expect found.count() == 0 and found.iter().first() is none
+  expect found.longest() is none and found.shortest() is none
+  expect found.most_disjoint().is_empty()
+}
+
+test "a most that's as long as the list, or longer, changes nothing" {
+  found = find(alternating, 0, most: each(6, 7, Int.max_value()))
+  expect found.iter().list() == stretches.find(alternating, [0], amount => [amount]).iter().list()
+  expect found.count() == 9 and found.longest() == span(0, 6)
+}
+
+test "items of zero count toward the size" {
+  amounts: List<Int> = [0, 5, 0, 0, 5, 0]
+  found = find(amounts, 5, least: 2, most: 3)
+  expect found.count() == 8
+  expect found.iter().list() == [
+    span(0, 2),
+    span(1, 3),
+    span(0, 3),
+    span(1, 4),
+    span(3, 5),
+    span(2, 5),
+    span(4, 6),
+    span(3, 6),
+  ]
+  expect found.longest() == span(0, 3) and found.shortest() == span(0, 2)
+  expect found.most_disjoint() == [span(0, 2), span(3, 5)]
+  expect stretches.cut_out([0, 1, 2, 3, 4, 5], found.most_disjoint()) == [2, 5]
+}
+
+test "limits apply with several quantities" {
+  rows: List<List<Int>> = [[2, 1], [-2, 0], [0, -1], [4, 2], [-4, -2]]
+  found = stretches.find_within(rows, [0, 0], row => row, least_size: 3, most_size: 4)
+  expect found.iter().list() == [span(0, 3)]
+}
+
+test "bad limits are refused before any item is mapped, even for an empty list" {
+  amounts: List<Int> = each([1, -1], [])
+  given = each(
+    BadLimits { least_size: 0, most_size: none },
+    BadLimits { least_size: none, most_size: 0 },
+    BadLimits { least_size: 5, most_size: 4 },
+    BadLimits { least_size: 0, most_size: 4 },
+    BadLimits { least_size: Int.min_value(), most_size: Int.max_value() },
+    BadLimits { least_size: Int.max_value(), most_size: Int.min_value() },
+  )
+  var seen = List<Int>()
+  expect stretches.find_within(amounts, [0], amount => {
+    seen.push(amount)
+    [amount]
+  }, given.least_size, given.most_size) fails BadLimits {
+    least_size: given.least_size,
+    most_size: given.most_size,
+  }
+
+  expect seen.is_empty()
+}
+
+test "bad limits are refused ahead of an empty target" {
+  expect stretches.find_within([1], [], amount => [amount], most_size: 0) fails BadLimits { .. }
+}
+
+test "the refusal says what was given" {
+  expect "{BadLimits { least_size: 0, most_size: none }}"
+    == "the least size is 0, and has to be at least 1"
+  expect "{BadLimits { least_size: 5, most_size: 4 }}"
+    == "the least size is 5 and the most is 4, but the least has to be from 1 to the most"
+}
+
+test "the other refusals are as they are without limits, even if nothing could match" {
+  rows: List<List<Int>> = [[1], [-1], [2, 2]]
+  least = each(1, 9)
+  expect stretches.find_within(rows, [], row => row, least, least + 1) fails :no_quantities
+  expect stretches.find_within(rows, [0], row => row, least, least + 1) fails :wrong_amount_count(
+    WrongAmountCount { item: 2, expected: 1, found: 2 }
+  )
+}
+
+data Unreadable { item: Int }
+
+test "items are mapped once each, in order, until the caller's first failure" {
+  var seen = List<Int>()
+  expect stretches.find_within([1, 2, 3, 4], [0], item => {
+    seen.push(item)
+    if item >= 3 { fail Unreadable { item } }
+    [item]
+  }, least_size: each(1, 9)) fails Unreadable { item: 3 }
+
+  expect seen == [1, 2, 3]
+}
