@@ -3,7 +3,7 @@
 // At this size, work that grows with the square of the list takes many minutes, even if it's only
 // copying, which is too cheap for tests/long.tests to notice. So the limit can be generous.
 
-import stretches { Stretch }
+import stretches { Cancellation, Matches, Stretch }
 import tasks
 
 const size = 5_000_000
@@ -26,10 +26,18 @@ fn span(start: Size, end: Size) -> Stretch { Stretch { start, end } }
 
 fn amounts_of(item: Item) -> List<Int> { [item, -item, item * (1 << 62)] }
 
-fn answers(items: [Item]) -> Answers {
-  found = stretches.find(items, [0, 0, 0], amounts_of)
+fn answers_without_limits(items: [Item]) -> Answers {
+  answers(items, stretches.find(items, [0, 0, 0], amounts_of), stretches.cancel(items, amounts_of))
+}
+
+// A limit of the list's own size takes all the work of any other, and changes no answer.
+fn answers_with_limits(items: [Item]) -> Answers {
+  found = stretches.find_within(items, [0, 0, 0], amounts_of, most_size: size)
+  answers(items, found, stretches.cancel_within(items, amounts_of, size))
+}
+
+fn answers(items: [Item], found: Matches, outcome: Cancellation<Item>) -> Answers {
   disjoint = found.most_disjoint()
-  outcome = stretches.cancel(items, amounts_of)
 
   // There can be trillions of matches, so no more are listed than there are items.
   var listed = 0
@@ -52,8 +60,10 @@ fn answers(items: [Item]) -> Answers {
 
 fn check(name: Str, items: [Item], expected: Answers) {
   Console.print(name)
-  actual = tasks.isolated(limits: limits, () => answers(items))
+  actual = tasks.isolated(limits: limits, () => answers_without_limits(items))
   if actual != expected { panic("expected {expected}, but got {actual}") }
+  limited = tasks.isolated(limits: limits, () => answers_with_limits(items))
+  if limited != expected { panic("with limits, expected {expected}, but got {limited}") }
 }
 
 fn main() {

@@ -75,3 +75,31 @@ test "when it's the quantities that are many, and only the last one differs" {
 }
 
 fn ending_in(last: Int) -> List<Int> { List.filled(size, 0) + [last] }
+
+fn find_within(amounts: [Int], least: Int? = none, most: Int? = none) -> Matches {
+  stretches.find_within(amounts, [0], amount => [amount], least, most)
+}
+
+test "when both limits shut out billions of matches" {
+  zeros = List.filled(size, 0)
+  found = find_within(zeros, least: half, most: half + 1)
+  expect found.count() == 2 * half + 1 and found.iter().count() == 2 * half + 1
+  expect found.longest() == span(0, half + 1) and found.shortest() == span(0, half)
+  expect found.most_disjoint() == [span(0, half), span(half, size)]
+}
+
+test "when the limit shuts out all but the innermost of the nested matches" {
+  amounts = List.filled(half, 1 << 62) + List.filled(half, -(1 << 62))
+  innermost = span(half - 1, half + 1)
+  found = find_within(amounts, most: 3)
+  expect found.count() == 1 and found.iter().list() == [innermost] and found.longest() == innermost
+  expect stretches.cancel_within(amounts, amount => [amount], 3).removed == [innermost]
+}
+
+test "when every stretch that meets the target is too short or too long" {
+  alternating = List.filled_by(size, at => if at % 2 == 0 { 1 } else { -1 })
+  found = find_within(alternating, least: half + 1, most: half + 1)
+  expect found.count() == 0 and found.iter().first() is none
+  expect found.longest() is none and found.shortest() is none
+  expect found.most_disjoint().is_empty()
+}
