@@ -1,7 +1,7 @@
 // What it means to count matches, and why following links counts them. This is all proof code.
 
 import ./limits { Limits }
-import ./stretch { cancels, is_match, starts_differ_by_nothing }
+import ./stretch { cancels, is_farthest, is_match, starts_differ_by_nothing }
 
 // The number of matches that end at `end` and start before `limit`.
 pub spec fn matches_at(
@@ -24,8 +24,7 @@ pub spec fn cancels_at(rows: [List<Int>], quantities: Int, end: Int, limit: Int)
   range_list(0, limit).count(start => cancels(rows, quantities, start, end))
 }
 
-// If `link` is the last start before `limit` that matches, the matches are that one, and one for
-// each stretch that cancels and ends there.
+// If `link` is the last start before `limit` that matches, those after it add nothing to the count.
 pub proof fn matches_by_link(
   rows: [List<Int>],
   target: [Int],
@@ -42,22 +41,62 @@ pub proof fn matches_by_link(
 
   claim if link is some(start) {
     matches_at(rows, target, limits, end, limit) == matches_at(rows, target, limits, end, start + 1)
-      and matches_at(rows, target, limits, end, limit)
-        == cancels_at(rows, target.size, start, start) + 1
   } else {
     matches_at(rows, target, limits, end, limit) == 0
   }
 
   if link is some(start) {
-    starts_differ_by_nothing(rows, target, start, end)
-
     prove every at in start + 1..limit + 1 {
       matches_at(rows, target, limits, end, at) == matches_at(rows, target, limits, end, start) + 1
     }
   }
 }
 
-// The same, for the stretches that cancel.
+// The matches at `end` that start before `nearest` are one for each stretch that cancels and ends
+// at `nearest`, less those that reach back past `farthest`. That's none if nothing is too long.
+pub proof fn matches_between(
+  rows: [List<Int>],
+  target: [Int],
+  limits: Limits,
+  end: Int,
+  nearest: Int,
+  farthest: Size?,
+) {
+  require is_match(rows, target, limits, nearest, end)
+  require if farthest is some(first) {
+    is_farthest(rows, target, limits, first, end)
+  } else {
+    end < limits.most
+  }
+
+  spec too_long = if farthest is some(first) {
+    cancels_at(rows, target.size, first, first)
+  } else {
+    0
+  }
+
+  claim matches_at(rows, target, limits, end, nearest)
+    == cancels_at(rows, target.size, nearest, nearest) - too_long
+
+  starts_differ_by_nothing(rows, target, nearest, end)
+  spec from = farthest else 0
+  prove from <= nearest
+  prove every at in 0..from + 1 { matches_at(rows, target, limits, end, at) == 0 }
+  if farthest is some(first) {
+    starts_differ_by_nothing(rows, target, first, end)
+    prove every at in 0..first + 1 {
+      cancels_at(rows, target.size, nearest, at) == cancels_at(rows, target.size, first, at)
+    }
+  }
+
+  prove every at in from..nearest + 1 {
+    matches_at(rows, target, limits, end, at)
+      == cancels_at(rows, target.size, nearest, at) - too_long
+  }
+}
+
+// If `link` is the last start that cancels at `end`, the stretches that do are that one, and one
+// for each that ends there.
 pub proof fn cancels_by_link(rows: [List<Int>], quantities: Int, end: Int, link: Size?) {
   require 0 <= end
   require if link is some(start) { cancels(rows, quantities, start, end) }

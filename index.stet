@@ -9,7 +9,7 @@
 import ./counting { cancels_at }
 import ./limits { Limits, no_limits }
 import ./narrowing
-import ./stretch { cancels, is_match, total }
+import ./stretch { cancels, is_farthest, is_match, reaches, total }
 
 // Why a list or a target was refused. `item` is a position in the list.
 pub type Problem = no_quantities | wrong_amount_count(WrongAmountCount)
@@ -57,15 +57,57 @@ pub fn Index.within(take self, limits: Limits) -> Index {
   proved require @limits == no_limits
   claim result.rows == old @rows and result.target == old @target and result.limits == limits
 
-  nearest_start = narrowing.nearest_starts(@nearest_start, @first_equal_boundaries(), limits)
+  groups = @first_equal_boundaries()
+  proof starts_share_a_group(self, groups)
+  nearest_start = narrowing.nearest_starts(@nearest_start, groups, limits)
   Index { ..self, nearest_start, limits }
 }
 
 // Item i is where the longest match that ends at `i + @limits.most` starts, if any match ends
 // there. It's empty for a list that's shorter than the limit, so it costs nothing without one.
 pub fn Index.farthest_starts(self) -> List<Size?> {
+  claim result.size == max(@nearest_start.size - @limits.most, 0)
+  claim every at, farthest in result {
+    end = at + @limits.most
+    if @nearest_start[end] is not none {
+      farthest is some(start) and is_farthest(@rows, @target, @limits, start, end)
+    }
+  }
+
   if @limits.most >= @nearest_start.size { return [] }
-  narrowing.farthest_starts(@nearest_start, @first_equal_boundaries(), @limits.most)
+  groups = @first_equal_boundaries()
+  proof starts_share_a_group(self, groups)
+  narrowing.farthest_starts(@nearest_start, groups, @limits.most)
+}
+
+// The starts that reach the target at an end are just those in the same group as its link.
+proof fn starts_share_a_group(index: Index, groups: [Size]) {
+  require groups.size == index.rows.size + 1
+  require every boundary, first in groups {
+    is_first_equal(index.rows, index.target.size, first, boundary)
+  }
+
+  claim narrowing.are_grouped(index.nearest_start, groups)
+  claim every end, link in index.nearest_start {
+    every start in 0..end {
+      if link is some(member) {
+        reaches(index.rows, index.target, start, end) == (groups[start] == groups[member])
+      }
+    }
+  } by {
+    if link is some(member) {
+      groups_cancel(index.rows, index.target.size, groups, min(start, member), max(start, member))
+    }
+  }
+}
+
+// Two boundaries are in the same group exactly when the rows between them cancel.
+proof fn groups_cancel(rows: [List<Int>], quantities: Int, groups: [Size], start: Int, end: Int) {
+  require 0 <= start <= end <= rows.size and groups.size == rows.size + 1
+  require is_first_equal(rows, quantities, groups[start], start)
+  require is_first_equal(rows, quantities, groups[end], end)
+
+  claim (groups[start] == groups[end]) == (start == end or cancels(rows, quantities, start, end))
 }
 
 // For each boundary, the number of earlier ones that have the same running totals.

@@ -36,6 +36,14 @@ pub fn Matches.count(self) -> Int {
 
     proof counting.matches_by_link(@index.rows, @index.target, @index.limits, end, end, link)
     start = link else continue
+    proof counting.matches_between(
+      @index.rows,
+      @index.target,
+      @index.limits,
+      end,
+      start,
+      @farthest_start(farthest, end),
+    )
     too_long = if @farthest_start(farthest, end) is some(first) { repeats[first] } else { 0 }
     count = count.checked_add(repeats[start] + 1 - too_long) else count_is_too_large()
   }

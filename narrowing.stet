@@ -10,9 +10,20 @@ import ./limits { Limits }
 // For each end, the nearest start in its link's group that's within the limits, if there is one.
 pub fn nearest_starts(links: [Size?], groups: [Size], limits: Limits) -> List<Size?> {
   proved require are_grouped(links, groups)
+  claim result.size == links.size
+  claim every end, found in result { is_nearest(found, links[end], groups, limits, end) }
 
   var latest = List<Size?>.filled(groups.size, none), nearest = List<Size?>()
   for end, link in links {
+    invariant nearest.size == end and latest.size == groups.size
+    invariant every earlier, found in nearest {
+      is_nearest(found, links[earlier], groups, limits, earlier)
+    }
+
+    invariant every group, found in latest {
+      is_last_in_group(found, groups, group, end - limits.least)
+    }
+
     if Size.of(end - limits.least) is some(start) { latest[groups[start]] = start }
     nearest.push(
       if link is some(member)
@@ -32,10 +43,22 @@ pub fn nearest_starts(links: [Size?], groups: [Size], limits: Limits) -> List<Si
 // the link's group. Earlier ends are left out, since no start is too far from them.
 pub fn farthest_starts(links: [Size?], groups: [Size], most: Int) -> List<Size?> {
   proved require are_grouped(links, groups) and 0 <= most <= links.size
+  claim result.size == links.size - most
+  claim every from, found in result {
+    if links[from + most] is some(member) { is_first_in_group(found, groups, groups[member], from) }
+  }
 
   var earliest = List<Size?>.filled(groups.size, none)
   var farthest = List<Size?>.filled(links.size - most, none)
   for start in reverse 0..groups.size {
+    invariant earliest.size == groups.size and farthest.size == links.size - most
+    invariant every group, found in earliest { is_first_in_group(found, groups, group, start) }
+    invariant every from in start..farthest.size {
+      if links[from + most] is some(member) {
+        is_first_in_group(farthest[from], groups, groups[member], from)
+      }
+    }
+
     earliest[groups[start]] = start
     if start < farthest.size and links[start + most] is some(member) {
       farthest[start] = earliest[groups[member]]
@@ -51,5 +74,53 @@ pub spec fn are_grouped(links: [Size?], groups: [Size]) -> Bool {
     and (every group in groups { group < groups.size })
     and every link in links {
       if link is some(member) { member < groups.size }
+    }
+}
+
+// `found` is the last start that's in the link's group and within the limits, or none if none is.
+pub spec fn is_nearest(
+  found: Size?,
+  link: Size?,
+  groups: [Size],
+  limits: Limits,
+  end: Int,
+) -> Bool {
+  (if found is some(start) { is_allowed_start(start, link, groups, limits, end) })
+    and every start in 0..end {
+      if is_allowed_start(start, link, groups, limits, end) {
+        found is some(last) and start <= last
+      }
+    }
+}
+
+spec fn is_allowed_start(
+  start: Int,
+  link: Size?,
+  groups: [Size],
+  limits: Limits,
+  end: Int,
+) -> Bool {
+  link is some(member)
+    and member < groups.size
+    and 0 <= start < groups.size
+    and groups[start] == groups[member]
+    and limits.least <= end - start <= limits.most
+}
+
+// `found` is the group's last boundary before `limit`, or none if it has none there.
+spec fn is_last_in_group(found: Size?, groups: [Size], group: Int, limit: Int) -> Bool {
+  (if found is some(last) {
+    last < limit and last < groups.size and groups[last] == group
+  })
+    and every boundary, its_group in groups {
+      if boundary < limit and its_group == group { found is some(last) and boundary <= last }
+    }
+}
+
+// `found` is the group's first boundary from `from` on, or none if it has none there.
+pub spec fn is_first_in_group(found: Size?, groups: [Size], group: Int, from: Int) -> Bool {
+  (if found is some(first) { from <= first < groups.size and groups[first] == group })
+    and every boundary, its_group in groups {
+      if boundary >= from and its_group == group { found is some(first) and first <= boundary }
     }
 }

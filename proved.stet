@@ -1,7 +1,7 @@
 // Rules about several calls. This file is only here for its proofs, and users can't import it.
 
 import ./matches
-import ./stretches { Matches, Problem }
+import ./stretches { BadLimits, Matches, Problem }
 
 // The count equals the number of stretches that listing yields.
 pub fn count_agrees_with_listing(found: Matches) -> Bool {
@@ -81,6 +81,55 @@ pub fn cancel_maps_in_order(items: [Int], answers: [List<Int>?]) -> Bool {
   _ = stretches.cancel(items, item => calls.answer(item, answers)) catch e {
     return items.starts_with(calls.items) and match e {
       NoAnswer(failure) => calls.ended_with(failure)
+      Problem(:no_quantities) => calls.ended_at(0)
+      Problem(:wrong_amount_count(wrong)) => calls.ended_at(wrong.item)
+    }
+  }
+
+  calls.items == items and calls.first_failure is none
+}
+
+// So does `find_within`, which makes no call at all if it refuses the limits.
+pub fn find_within_maps_in_order(
+  items: [Int],
+  target: [Int],
+  least: Int?,
+  most: Int?,
+  answers: [List<Int>?],
+) -> Bool {
+  claim result
+  claim never panics
+  claim terminates
+
+  var calls = Calls {}
+  _ = stretches.find_within(
+    items,
+    target,
+    item => calls.answer(item, answers),
+    least,
+    most,
+  ) catch e {
+    return items.starts_with(calls.items) and match e {
+      NoAnswer(failure) => calls.ended_with(failure)
+      BadLimits(_) | Problem(:no_quantities) => calls.items.is_empty()
+      Problem(:wrong_amount_count(wrong)) => calls.ended_at(wrong.item)
+    }
+  }
+
+  calls.items == items and calls.first_failure is none
+}
+
+// And so does `cancel_within`.
+pub fn cancel_within_maps_in_order(items: [Int], most: Int, answers: [List<Int>?]) -> Bool {
+  claim result
+  claim never panics
+  claim terminates
+
+  var calls = Calls {}
+  _ = stretches.cancel_within(items, item => calls.answer(item, answers), most) catch e {
+    return items.starts_with(calls.items) and match e {
+      NoAnswer(failure) => calls.ended_with(failure)
+      BadLimits(_) => calls.items.is_empty()
       Problem(:no_quantities) => calls.ended_at(0)
       Problem(:wrong_amount_count(wrong)) => calls.ended_at(wrong.item)
     }

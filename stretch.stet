@@ -46,6 +46,18 @@ pub spec fn is_match(
   reaches(rows, target, start, end) and limits.least <= end - start <= limits.most
 }
 
+// `rows[start..end]` is the longest match that ends at `end`.
+pub spec fn is_farthest(
+  rows: [List<Int>],
+  target: [Int],
+  limits: Limits,
+  start: Int,
+  end: Int,
+) -> Bool {
+  is_match(rows, target, limits, start, end)
+    and every earlier in 0..start { not is_match(rows, target, limits, earlier, end) }
+}
+
 // `rows[start..end]` isn't empty, and adds up to zero in every quantity.
 pub spec fn cancels(rows: [List<Int>], quantities: Int, start: Int, end: Int) -> Bool {
   0 <= start < end <= rows.size

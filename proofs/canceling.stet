@@ -78,6 +78,7 @@ proof fn left_keeps_totals(index: Index, most: Int, fewest: [Size], end: Int) {
 // Removing any stretch that cancels, and not just the shortest, is no better than what's chosen.
 proof fn no_cut_is_better(index: Index, most: Int, fewest: [Size], start: Int, end: Int) {
   require is_complete(index, most, fewest), cancels(index.rows, index.target.size, start, end)
+  require end - start <= most
   decreases end
 
   claim fewest[end] <= fewest[start]
@@ -130,7 +131,7 @@ proof fn left_grows(index: Index, most: Int, fewest: [Size], end: Int, count: In
 
 // If some of what's left canceled, so would the rows that span it, and removing those is better.
 proof fn nothing_left_cancels(index: Index, most: Int, fewest: [Size], start: Int, end: Int) {
-  require is_complete(index, most, fewest)
+  require is_complete(index, most, fewest), most >= index.rows.size
 
   spec left = left_at(index, most, fewest, index.rows.size)
   claim not cancels(left, index.target.size, start, end)
@@ -152,6 +153,29 @@ proof fn nothing_left_cancels(index: Index, most: Int, fewest: [Size], start: In
   }
 }
 
+// If no cut touches `start..end`, each of its rows adds one to those that are left.
+proof fn kept_rows_add_up(
+  index: Index,
+  most: Int,
+  fewest: [Size],
+  limit: Size,
+  start: Int,
+  end: Int,
+) {
+  require is_complete(index, most, fewest), 0 <= start <= end <= limit < fewest.size
+  decreases limit
+
+  claim overlaps(cuts(index, most, fewest, limit), start, end)
+    or fewest[end] == fewest[start] + end - start
+
+  if start < end {
+    spec before = cut_at(index, most, fewest, limit) else (limit - 1)
+    if start <= before {
+      kept_rows_add_up(index, most, fewest, before, start, min(end, before))
+    }
+  }
+}
+
 proof fn cuts_are_best(index: Index, most: Int, fewest: [Size]) {
   require is_complete(index, most, fewest)
 
@@ -166,9 +190,20 @@ proof fn cuts_are_best(index: Index, most: Int, fewest: [Size]) {
   cuts_cancel(index, most, fewest, fewest.size - 1)
   left_keeps_totals(index, most, fewest, size)
   prove every start: Int, end: Int {
-    not cancels(left_at(index, most, fewest, size), index.target.size, start, end)
+    if cancels(index.rows, index.target.size, start, end) and end - start <= most {
+      overlaps(cuts(index, most, fewest, fewest.size - 1), start, end)
+    }
   } by {
-    nothing_left_cancels(index, most, fewest, start, end)
+    no_cut_is_better(index, most, fewest, start, end)
+    kept_rows_add_up(index, most, fewest, fewest.size - 1, start, end)
+  }
+
+  if most >= size {
+    prove every start: Int, end: Int {
+      not cancels(left_at(index, most, fewest, size), index.target.size, start, end)
+    } by {
+      nothing_left_cancels(index, most, fewest, start, end)
+    }
   }
 
   prove every other: List<Stretch> {
