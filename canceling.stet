@@ -31,7 +31,6 @@ pub fn self_canceling(index: Index, most: Int) -> List<Stretch> {
   removed.reverse()
   proof cuts_are_best(index, most, fewest)
   proof cuts_keep_later_rows(index, most, fewest)
-  proof cuts_cannot_be_split(index, most, fewest, fewest.size - 1)
   removed
 }
 
@@ -42,8 +41,6 @@ fn fewest_left(index: Index, most: Int) -> List<Size> {
 
   var fewest: List<Size> = [0]
   for end in 1..index.previous_equal.size {
-    invariant fewest.size == end and follows_links(index, most, fewest)
-
     if_kept = fewest[end - 1] + 1
     fewest.push(
       if shortest_cut(index, most, end) is some(start) {

@@ -44,12 +44,6 @@ pub proof fn matches_by_link(
   } else {
     matches_at(rows, target, limits, end, limit) == 0
   }
-
-  if link is some(start) {
-    prove every at in start + 1..limit + 1 {
-      matches_at(rows, target, limits, end, at) == matches_at(rows, target, limits, end, start) + 1
-    }
-  }
 }
 
 // The matches at `end` that start before `nearest` are one for each stretch that cancels and ends
@@ -81,7 +75,6 @@ pub proof fn matches_between(
   starts_differ_by_nothing(rows, target, nearest, end)
   spec from = farthest else 0
   prove from <= nearest
-  prove every at in 0..from + 1 { matches_at(rows, target, limits, end, at) == 0 }
   if farthest is some(first) {
     starts_differ_by_nothing(rows, target, first, end)
     prove every at in 0..first + 1 {

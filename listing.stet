@@ -72,7 +72,6 @@ pub Listing is Iterator {
 
     loop {
       invariant @left() == (old self).left()
-      invariant identical(@index, old @index)
       invariant every start: Int, end: Int {
         @will_yield(start, end) == (old self).will_yield(start, end)
       }

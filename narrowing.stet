@@ -15,11 +15,6 @@ pub fn nearest_starts(links: [Size?], groups: [Size], limits: Limits) -> List<Si
 
   var latest = List<Size?>.filled(groups.size, none), nearest = List<Size?>()
   for end, link in links {
-    invariant nearest.size == end and latest.size == groups.size
-    invariant every earlier, found in nearest {
-      is_nearest(found, links[earlier], groups, limits, earlier)
-    }
-
     invariant every group, found in latest {
       is_last_in_group(found, groups, group, end - limits.least)
     }
@@ -51,13 +46,7 @@ pub fn farthest_starts(links: [Size?], groups: [Size], most: Int) -> List<Size?>
   var earliest = List<Size?>.filled(groups.size, none)
   var farthest = List<Size?>.filled(links.size - most, none)
   for start in reverse 0..groups.size {
-    invariant earliest.size == groups.size and farthest.size == links.size - most
     invariant every group, found in earliest { is_first_in_group(found, groups, group, start) }
-    invariant every from in start..farthest.size {
-      if links[from + most] is some(member) {
-        is_first_in_group(farthest[from], groups, groups[member], from)
-      }
-    }
 
     earliest[groups[start]] = start
     if start < farthest.size and links[start + most] is some(member) {

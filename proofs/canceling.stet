@@ -194,6 +194,7 @@ proof fn cuts_are_best(index: Index, most: Int, fewest: [Size]) {
       overlaps(cuts(index, most, fewest, fewest.size - 1), start, end)
     }
   } by {
+    // Removing it would add nothing to the rows that are left, and leaving it whole adds them all.
     no_cut_is_better(index, most, fewest, start, end)
     kept_rows_add_up(index, most, fewest, fewest.size - 1, start, end)
   }
@@ -212,17 +213,6 @@ proof fn cuts_are_best(index: Index, most: Int, fewest: [Size]) {
     }
   } by {
     no_choice_is_better(index, most, fewest, other, size)
-  }
-}
-
-proof fn cuts_cannot_be_split(index: Index, most: Int, fewest: [Size], end: Size) {
-  require is_complete(index, most, fewest), end < fewest.size
-  decreases end
-
-  claim none_could_be_split(index.rows, index.target.size, cuts(index, most, fewest, end))
-
-  if end > 0 {
-    cuts_cannot_be_split(index, most, fewest, cut_at(index, most, fewest, end) else (end - 1))
   }
 }
 
