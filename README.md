@@ -32,17 +32,55 @@ fn main() {
 demo/main.stet is a longer program, which also finds the longest stretch with equal numbers of each
 outcome.
 
+## Limits on size
+**In a long list, stretches match by chance.** Hundreds of unrelated entries can happen to add up to
+zero, and `cancel` removes them as one stretch. In one ledger of 10,000 entries, it removed 651 of
+the 976 that were really open, where a limit of 10 entries would have left exactly those 976. So if
+you know how long a real match can be, say so. Filtering afterward doesn't work, since the answers
+have by then been chosen from all the matches.
+
+```stet
+import ledger/stretches
+
+fn main() {
+  // A clerk knows that a reversal comes straight after its entry. The last four cancel by chance.
+  cents: List<Int> = [450, -450, 700, 125, -300, -525]
+  outcome = stretches.cancel_within(cents, amount => [amount], most_size: 2)
+  Console.print("{outcome.remaining}")  // [700, 125, -300, -525]
+
+  // A tester only cares for as many passes as failures over 20 runs or more.
+  runs = "PPFPFFPPPFPFFFPPFPPFFPFFPP".bytes
+  found = stretches.find_within(runs, [0], run => [if run == 'P' { 1 } else { -1 }], least_size: 20)
+  if found.shortest() is some(best) { Console.print("{best.start}..{best.end}") }  // 1..21
+}
+```
+
+Size is the number of items, whatever their amounts, and both limits are inclusive. Either may be
+longer than the list, up to the largest Int.
+- With `find_within`, every call on `found` answers for just the matches within the limits. So the
+  longest may be part of a stretch that's too long, and the shortest may contain one that's too
+  short.
+- `cancel_within` has no least size. Removed stretches that touch are measured separately, so
+  together they may exceed the limit.
+- Size is measured in the original list, so what remains may still cancel. With a most size of 3,
+  `5, 3, -3, -5` leaves `5, -5`.
+- A limit below 1, or a least above the most, fails with `BadLimits` before any item is looked at.
+  It holds the `least_size` and `most_size` that you gave. Otherwise these calls map items and fail
+  just as `find` and `cancel` do.
+
 ## Calls
 A `Stretch` stands for `items[start..end]`. Its `size()` is at least 1.
 
 | Call | What it returns |
 |-|-|
 | `find(items, target, amounts_of)` | The `Matches`: the stretches whose amounts add up to `target`. |
+| `find_within(items, target, amounts_of, least_size, most_size)` | The same, for just the stretches of those sizes. Either limit can be left out. |
 | `found.count()` | How many there are, including those that overlap. |
 | `found.iter()` | Each of them as it's asked for, by where they end and then shortest first. |
 | `found.longest()`, `found.shortest()` | That match, or none. A tie goes to the earliest. |
 | `found.most_disjoint()` | As many matches as can be chosen without sharing an item, in order. |
 | `cancel(items, amounts_of)` | The zero-sum stretches that it `removed`, and the items `remaining`. It leaves as few as it can. |
+| `cancel_within(items, amounts_of, most_size)` | The same, but it only removes stretches of up to that size. |
 | `cut_out(items, stretches)` | The items that are in none of the stretches. It panics unless those are in order, inside the list and don't overlap, as `most_disjoint`'s are. |
 
 An item can be of any type, even one that borrows, such as a line from `text.lines()`. `cancel` and
@@ -52,26 +90,33 @@ An amount can be any Int, and totals are exact even beyond 64 bits. `find` and `
 `Problem` if there are no quantities, or if an item has a different number of amounts than the
 target (for `cancel`, than the first item). If `amounts_of` fails, they pass that failure on.
 
-Time and memory grow in proportion to the number of amounts, and listing adds a constant time for
-each match. Each call on `found` goes over the index again, so keep an answer that you need often.
+Time and memory grow in proportion to the number of amounts, whatever the limits are, and listing
+adds a constant time for each match that it gives. Each call on `found` goes over the index again,
+so keep an answer that you need often.
 Five million items with three quantities took about two seconds to index or to cancel, and about
 130 bytes each when no running total repeated. Each further quantity adds about 16 bytes to that.
 
 ## What's proved
-- Every stretch that's returned is nonempty and meets the target exactly in every quantity.
+Here `find` and `cancel` include their `_within` forms, and a match has to be within the limits, if
+there are some.
+- Every stretch that's found or removed is nonempty, is within the limits, and meets the target
+  exactly in every quantity.
 - Listing yields every match once, by where they end and then shortest first, and the count equals
   the number that it yields.
 - `longest` and `shortest` return the longest and the shortest match, the earliest if several tie,
   and return none only if there's no match.
 - `most_disjoint`'s stretches share no item, and no larger set of matches does that. Each ends as
   early as it can, and is then as short as it can be.
-- `cancel` keeps the list's totals, and keeps the remaining items in order. No stretch of what
-  remains cancels, and no other set of separate zero-sum stretches would leave fewer items. If
-  another would leave as few, then `cancel` keeps the last item that the two differ on.
+- `cancel` keeps the list's totals, and keeps the remaining items in order. No other set of separate
+  zero-sum stretches within the limit would leave fewer items. If another would leave as few, then
+  `cancel` keeps the last item that the two differ on.
+- Without a limit, no stretch of what remains cancels. With one, no zero-sum stretch of the original
+  list that's within it remains whole.
 - The stretches that `cancel` reports never overlap or nest, and none is two that each cancel.
 - `cut_out` returns just the items outside the stretches, in order.
 - `find` and `cancel` fail in the cases above, and in no others. A wrong number of amounts is
-  reported for the first item that has one, with its position and both numbers.
+  reported for the first item that has one, with its position and both numbers. Bad limits are
+  reported as they were given, and `amounts_of` isn't called at all.
 - Both call `amounts_of` once for each item, from first to last, and only stop early if they fail.
   They never call it again once it has failed or an item is refused, and its failure comes back
   unchanged.
@@ -88,12 +133,14 @@ running totals.
 
 ## What's only tested, or checked at run time
 - **Time** isn't proved. Every call is tested on lists of 200,000 items under a limit on steps, and
-  on five million under a limit on CPU time. That catches work that grows with the square of the
-  list, on the few shapes of list that are tried, but not code that's just a few times slower.
+  on five million under a limit on CPU time. Limits that shut out billions of matches are tested on
+  up to a million. That catches work that grows with the square of the list, on the few shapes of
+  list that are tried, but not code that's just a few times slower.
 - **Memory** was only measured by hand.
-- **Only tests cover** other types of item, and the wording of a `Problem`.
+- **Only tests cover** other types of item, and the wording of a `Problem` or a `BadLimits`.
 - **Checked on every call** are `cut_out`'s conditions, and that the count fits in an Int.
 
 As a check on the claims themselves, the tests compare the whole answer of each call on `Matches`,
 and of `cancel`, with a model that tries every stretch. That includes ties, and how removed
-stretches are reported. They use every short list of a few values, and generated longer ones.
+stretches are reported. They use every short list of a few values, with no limits and with every
+pair of them up to one past its length, and generated longer lists and limits.
