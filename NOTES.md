@@ -18,6 +18,8 @@ There are none.
 7. An item with too few or too many amounts is refused, and is never padded or cut short.
 8. A limit below 1, or a least size above the most, is refused before any item is looked at, even
    if there are none. The refusal says what I gave.
+9. I can add the package as the README says, to a new program or over an older copy, with no error
+   and no other step or option. The README's examples then print what they show.
 
 ## Other rules
 - Each of the matches that don't overlap ends as early as it can, and is then as short as it can be.

@@ -1,6 +1,7 @@
 #!/bin/sh
-# Adds the package to a new program, as a user would. `stet add` proves the package's guards again
-# there, and can reject one that `stet prove` and `stet release` accept here.
+# Follows README.md as a user would: adds the package to a new program, and runs each example there.
+# `stet add` proves the package's guards again, and can reject one that `stet prove` and
+# `stet release` accept here.
 set -eu
 
 package=$PWD
@@ -27,7 +28,56 @@ expect_passes() {
   if grep -qE 'error|NOT PROVED|NOT READY' "$log"; then fail "\`stet $*\` reported a fault:"; fi
 }
 
+# Runs the README's own command, with this folder's path filled in.
+add_as_readme_says() {
+  name=$(sed -n 's/.*`stet add PATH_TO_THIS_FOLDER \([^`]*\)`.*/\1/p' "$package/README.md")
+  expect_passes add "$package" "${name:?README.md has no command that adds the package}"
+}
+
+# Runs an example, which has to print just what the comments on its `Console.print` lines show.
+expect_prints_as_shown() {
+  cp "$1" src/main.stet
+  sed -n 's|.*Console\.print(.*  // ||p' "$1" > "$work/shown"
+  stet run > "$work/printed" 2> "$log" || fail "The README's ${1##*/} exited with $?:"
+  diff "$work/shown" "$work/printed" > "$log" || fail "The README's ${1##*/} printed other lines:"
+}
+
 cd "$work"
+awk '/^```/ { inside = /^```stet/; count += inside; next } inside { print > ("example_" count) }' \
+  "$package/README.md"
+
+echo "a new program"
 run stet new program tool empty
 cd program
-expect_passes add "$package" ledger/stretches
+add_as_readme_says
+
+echo "the examples"
+for example in "$work"/example_*; do
+  expect_prints_as_shown "$example"
+  cat "$work/printed" >> "$work/all_printed"
+done
+
+# The answers are also written out here, so that an example can't be skipped without notice.
+diff - "$work/all_printed" > "$log" <<'END' || fail "The README's examples have changed:"
+3 stretches cancel
+1..5
+[900, 200, -200]
+[700, 125, -300, -525]
+1..21
+END
+
+echo "its claims"
+expect_passes prove deps
+
+echo "over the same copy"
+add_as_readme_says
+
+# An empty package stands in for an older version, so an example only runs if it was replaced.
+echo "over an older copy"
+cd "$work"
+run stet new older package empty --name stretches
+run stet new upgraded tool empty
+cd upgraded
+expect_passes add "$work/older" ledger/stretches
+add_as_readme_says
+expect_prints_as_shown "$work/example_1"
