@@ -46,6 +46,21 @@ test "a most that's as long as the list, or longer, changes nothing" {
   expect found.count() == 9 and found.longest() == span(0, 6)
 }
 
+test "a most that's near the list's size shuts out only the longer matches" {
+  amounts: List<Int> = [4, 0, 0, 4]
+  tight = find(amounts, 4, most: 2)
+  expect tight.count() == 4 and tight.longest() == span(0, 2)
+  loose = find(amounts, 4, most: each(3, 4, 5, Int.max_value()))
+  expect loose.count() == 6 and loose.longest() == span(0, 3)
+}
+
+test "a most of one suits a list of no items, or of one" {
+  empty = find([], 0, most: 1)
+  expect empty.count() == 0 and empty.longest() is none
+  single = find([0], 0, most: 1)
+  expect single.count() == 1 and single.longest() == span(0, 1)
+}
+
 test "items of zero count toward the size" {
   amounts: List<Int> = [0, 5, 0, 0, 5, 0]
   found = find(amounts, 5, least: 2, most: 3)
