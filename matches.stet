@@ -127,6 +127,9 @@ pub fn Matches.longest(self) -> Stretch? {
 
 // Where the longest match at `end` starts, or none if the limit can't shut any out there.
 fn Matches.farthest_start(self, farthest: [Size?], end: Size) -> Size? {
+  // `stet prove` can do without this, but a user's `stet add` needs it to prove the index.
+  proved require end - @index.limits.most < farthest.size
+
   if end < @index.limits.most { none } else { farthest[end - @index.limits.most] }
 }
 
