@@ -138,6 +138,9 @@ running totals.
   list that are tried, but not code that's just a few times slower.
 - **Memory** was only measured by hand.
 - **Only tests cover** other types of item, and the wording of a `Problem` or a `BadLimits`.
+- **Adding the package** is tested in a new program and over another copy, and so is what each
+  example above prints. `stet add` passes, with a note that the claims may rule out a call of
+  `panic` and a few guards. They do, apart from the exceptions under "What's proved".
 - **Checked on every call** are `cut_out`'s conditions, and that the count fits in an Int.
 
 As a check on the claims themselves, the tests compare the whole answer of each call on `Matches`,
