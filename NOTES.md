@@ -1,11 +1,15 @@
 # Notes
 
 ## Open questions about the spec
-There are none.
+1. **What should trimming give when the result would be too short to be a match?** Dropping every
+   blank at the ends can leave fewer items than the least size, or no items if all are blank. That
+   would break rule 1, and rule 11 too, since trimming such a stretch again would give none. So for
+   now trimming stops at the least size, or at one item, and some blanks stay. Would you rather be
+   given none there, or the match unchanged?
 
 ## Rules that must always hold
-1. Every stretch that I'm given, found or removed, has at least one item, is within my limits, and
-   meets my target exactly in every quantity, however large or negative the amounts are.
+1. Every stretch that I'm given, found, trimmed or removed, has at least one item, is within my
+   limits, and meets my target exactly in every quantity, however large or negative the amounts are.
 2. Listing gives me every such stretch once, and the count is the number that it gives. Limits hide
    no match that's within them.
 3. No match is longer than the longest or shorter than the shortest, and I'm only told that there's
@@ -20,6 +24,9 @@ There are none.
    if there are none. The refusal says what I gave.
 9. I can add the package as the README says, to a new program or over an older copy, with no error
    and no other step or option. The README's examples then print what they show.
+10. Trimming only drops blank items, and only from the two ends. An item is blank if its amount is
+    zero in every quantity.
+11. Trimming a stretch that I've already trimmed changes nothing.
 
 ## Other rules
 - Each of the matches that don't overlap ends as early as it can, and is then as short as it can be.
@@ -28,3 +35,7 @@ There are none.
 - Removed stretches that touch are reported separately. One that's nested in another isn't reported.
 - `amounts_of` is called once for each item, from first to last, and for none after a failure.
 - If the limits are bad and the target is empty too, it's the limits that are refused.
+- Trimming gives none just when the stretch isn't one of the matches. Its time may grow with the
+  stretch, but not with the rest of the list.
+- If trimming has to keep some blanks, it gives the earliest stretch that it can, so it drops those
+  at the end first.
