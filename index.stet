@@ -110,6 +110,22 @@ proof fn groups_cancel(rows: [List<Int>], quantities: Int, groups: [Size], start
   claim (groups[start] == groups[end]) == (start == end or cancels(rows, quantities, start, end))
 }
 
+// Whether `start..end` is a match. It only follows the links that are inside that stretch.
+pub fn Index.has_match(self, start: Size, end: Size) -> Bool {
+  if end >= @nearest_start.size or end - start > @limits.most { return false }
+  var link = @nearest_start[end]
+  while link is some(later) and later > start { link = @previous_equal[later] }
+
+  link == start
+}
+
+// Whether the item is zero in every quantity, and so leaves the running totals as they were.
+pub fn Index.is_blank(self, item: Size) -> Bool {
+  proved require item + 1 < @previous_equal.size
+
+  @previous_equal[item + 1] == item
+}
+
 // For each boundary, the number of earlier ones that have the same running totals.
 pub fn Index.earlier_equal_counts(self) -> List<Size> {
   claim result.size == @previous_equal.size

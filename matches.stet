@@ -171,6 +171,21 @@ pub fn Matches.most_disjoint(self) -> List<Stretch> {
   chosen
 }
 
+// The match without the blank items at its two ends, or none if `one` isn't one of these matches.
+// An item is blank if its amount is zero in every quantity.
+//
+// The answer is always a match too, so it keeps enough blanks to have the least size, or one item
+// if there's no such limit. Where that leaves a choice, it's the earliest.
+pub fn Matches.trim(self, one: Stretch) -> Stretch? {
+  if not @index.has_match(one.start, one.end) { return none }
+
+  least = @index.limits.least
+  var start = one.start, end = one.end
+  while end - start > least and @index.is_blank(end - 1) { end -= 1 }
+  while end - start > least and @index.is_blank(start) { start += 1 }
+  Stretch { start, end }
+}
+
 // These are all matches, in order, and no item is in two of them.
 pub spec fn Matches.are_disjoint_matches(self, stretches: [Stretch]) -> Bool {
   are_in_order(stretches) and every one in stretches { @has(one.start, one.end) }
