@@ -32,6 +32,15 @@ fn expect_answers_as_model(found: Matches, case: Case) {
   expect chosen.all(one => expected.has(one))
   for at in 1..chosen.size { expect chosen[at - 1].end <= chosen[at].start }
   expect chosen == model.most_disjoint(expected, case.rows.size)
+
+  // Every stretch is trimmed, whether it's a match or not, up to one item past the list's end.
+  for end in 1..=case.rows.size + 1 {
+    for start in 0..end {
+      trimmed = found.trim(span(start, end))
+      expect trimmed == model.trimmed(case.rows, expected, span(start, end))
+      if trimmed is some(once) { expect found.trim(once) == once }
+    }
+  }
 }
 
 test "agrees with the model on every small case" {

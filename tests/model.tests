@@ -111,6 +111,22 @@ pub fn Case.matches(self) -> List<Stretch> {
   found
 }
 
+// Of the matches that are left by dropping blank rows from the ends of `one`, the shortest and then
+// the earliest. It's none unless `one` is a match itself.
+pub fn trimmed(rows: [List<Int>], matches: [Stretch], one: Stretch) -> Stretch? {
+  if not matches.has(one) { return none }
+  ways = matches.filter(inner => {
+    one.start <= inner.start
+      and inner.end <= one.end
+      and are_blank(rows[one.start..inner.start])
+      and are_blank(rows[inner.end..one.end])
+  })
+
+  ways.min_by(way => (way.end - way.start, way.start))
+}
+
+fn are_blank(rows: [List<Int>]) -> Bool { rows.all(row => row.all(amount => amount == 0)) }
+
 // The most of these stretches that can be chosen without overlapping, in a list of `size` items.
 pub fn most_disjoint_count(stretches: [Stretch], size: Size) -> Int {
   var most_from = List.filled(size + 1, 0)
