@@ -15,6 +15,7 @@ type Item = Int where -1 <= it <= 1
 data Answers {
   count: Int,
   longest: Stretch?,
+  longest_trimmed: Stretch?,
   shortest: Stretch?,
   disjoint: Int,
   left_by_cutting: Int,
@@ -47,9 +48,11 @@ fn answers(items: [Item], found: Matches, outcome: Cancellation<Item>) -> Answer
   }
 
   if listed != min(found.count(), size) { panic("only {listed} matches were listed") }
+  longest = found.longest()
   Answers {
     count: found.count(),
-    longest: found.longest(),
+    longest,
+    longest_trimmed: if longest is some(one) { found.trim(one) } else { none },
     shortest: found.shortest(),
     disjoint: disjoint.size,
     left_by_cutting: stretches.cut_out(items, disjoint).size,
@@ -70,6 +73,7 @@ fn main() {
   check("every stretch matches", List.filled(size, 0), Answers {
     count: size * (size + 1) / 2,
     longest: span(0, size),
+    longest_trimmed: span(0, 1),
     shortest: span(0, 1),
     disjoint: size,
     left_by_cutting: 0,
@@ -80,6 +84,7 @@ fn main() {
   check("no running total repeats", List.filled(size, 1), Answers {
     count: 0,
     longest: none,
+    longest_trimmed: none,
     shortest: none,
     disjoint: 0,
     left_by_cutting: size,
@@ -91,6 +96,7 @@ fn main() {
   check("each match is nested in the next", nested, Answers {
     count: half,
     longest: span(0, size),
+    longest_trimmed: span(0, size),
     shortest: span(half - 1, half + 1),
     disjoint: 1,
     left_by_cutting: size - 2,
@@ -101,6 +107,7 @@ fn main() {
   check("every other item matches", List.filled_by(size, at => at % 2), Answers {
     count: half,
     longest: span(0, 1),
+    longest_trimmed: span(0, 1),
     shortest: span(0, 1),
     disjoint: half,
     left_by_cutting: half,

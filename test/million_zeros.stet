@@ -1,5 +1,6 @@
-// Runs the calls with limits on a million zeros, in a built program. Every stretch meets the
-// target, so a call that stepped over those that a limit shuts out would take many minutes.
+// Runs the calls with limits, and trimming, on a million zeros, in a built program. Every stretch
+// meets the target, so a call that stepped over those that a limit shuts out would take many
+// minutes. So would trimming, if it went outside its stretch.
 
 import stretches { Matches, Stretch }
 import tasks
@@ -37,5 +38,17 @@ fn main() {
   check("nearly all are too long", () => find(most: 1).iter().list() == singles())
   check("canceling", () => {
     stretches.cancel_within(List.filled(size, 0), amount => [amount], 500_000).removed == singles()
+  })
+
+  check("trimming a million from each end", () => {
+    zeros = List.filled(size, 0)
+    found = stretches.find(zeros + [5, -5] + zeros, [0], amount => [amount])
+    whole = span(0, 2 * size + 2)
+    found.longest() == whole and found.trim(whole) == span(size, size + 2)
+  })
+
+  check("trimming each match of a listing", () => {
+    found = find(most: 3)
+    found.iter().all(one => found.trim(one) == span(one.start, one.start + 1))
   })
 }

@@ -103,3 +103,22 @@ test "when every stretch that meets the target is too short or too long" {
   expect found.longest() is none and found.shortest() is none
   expect found.most_disjoint().is_empty()
 }
+
+test "when each of many short matches is trimmed, inside one long run of blanks" {
+  found = find(List.filled(size, 0), 0)
+  expect found.trim(span(0, size)) == span(0, 1)
+  for at in 0..size - 2 { expect found.trim(span(at, at + 3)) == span(at, at + 1) }
+}
+
+test "when each match of a long listing is trimmed, with limits" {
+  // Every other item is a 7, so each is in four matches: with a blank on either side, or without.
+  amounts = List.filled_by(size + 1, at => 7 * (at % 2))
+  found = stretches.find_within(amounts, [7], amount => [amount], most_size: 3)
+  expect found.iter().map(one => found.trim(one) else panic("a listed match wasn't trimmed"))
+    == List.filled_by(4 * half, at => span(at / 4 * 2 + 1, at / 4 * 2 + 2))
+}
+
+test "when each stretch that's trimmed isn't a match, but ends where many do" {
+  found = find(List.filled_by(size, at => if at % 2 == 0 { 1 } else { -1 }), 0)
+  for at in 0..size { expect found.trim(span(at, at + 3)) is none }
+}
