@@ -9,7 +9,9 @@
 import ./counting { cancels_at }
 import ./limits { Limits, no_limits }
 import ./narrowing
-import ./stretch { cancels, is_farthest, is_match, reaches, total }
+import ./stretch {
+  cancels, is_blank_row, is_farthest, is_match, reaches, starts_differ_by_nothing, total,
+}
 
 // Why a list or a target was refused. `item` is a position in the list.
 pub type Problem = no_quantities | wrong_amount_count(WrongAmountCount)
@@ -33,6 +35,7 @@ pub type Index {
   pub readonly rows: ProofOnly<List<List<Int>>>,
 }
   claim @nearest_start.size == @rows.size + 1 and @previous_equal.size == @rows.size + 1
+  claim every row in @rows { row.size == @target.size }
   claim every end, link in @nearest_start {
     if link is some(start) { is_match(@rows, @target, @limits, start, end) }
   }
@@ -112,9 +115,21 @@ proof fn groups_cancel(rows: [List<Int>], quantities: Int, groups: [Size], start
 
 // Whether `start..end` is a match. It only follows the links that are inside that stretch.
 pub fn Index.has_match(self, start: Size, end: Size) -> Bool {
+  claim result == is_match(@rows, @target, @limits, start, end)
+
   if end >= @nearest_start.size or end - start > @limits.most { return false }
   var link = @nearest_start[end]
-  while link is some(later) and later > start { link = @previous_equal[later] }
+  while link is some(later) and later > start {
+    invariant if link is some(at) {
+      reaches(@rows, @target, at, end) and end - at >= @limits.least
+    }
+
+    invariant if is_match(@rows, @target, @limits, start, end) { link is some(at) and start <= at }
+    decreases link else -1
+
+    proof starts_differ_by_nothing(@rows, @target, later, end)
+    link = @previous_equal[later]
+  }
 
   link == start
 }
@@ -122,6 +137,7 @@ pub fn Index.has_match(self, start: Size, end: Size) -> Bool {
 // Whether the item is zero in every quantity, and so leaves the running totals as they were.
 pub fn Index.is_blank(self, item: Size) -> Bool {
   proved require item + 1 < @previous_equal.size
+  claim result == is_blank_row(@rows, item)
 
   @previous_equal[item + 1] == item
 }
@@ -175,6 +191,7 @@ pub type Builder {
 }
   claim @history.size == @rows.size + 1 and @totals == @history[@rows.size]
   claim @nearest_start.size == @history.size and @previous_equal.size == @history.size
+  claim every row in @rows { row.size == @target.size }
   claim is_history(@history, @rows, @target.size)
   claim every sum in @totals {
     @rows.size * Int.min_value() <= sum <= @rows.size * Int.max_value()

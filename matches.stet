@@ -3,7 +3,7 @@
 import ./counting { matches_before }
 import ./index { Index }
 import ./listing { Listing }
-import ./stretch { Stretch, are_in_order, is_match }
+import ./stretch { Stretch, are_in_order, is_blank_row, is_match }
 
 // The stretches of one list that reach one target. It doesn't hold on to the list.
 pub type Matches { index: Index }
@@ -14,6 +14,9 @@ internal fn Matches.of(take index: Index) -> Matches { Matches { index } }
 pub spec fn Matches.has(self, start: Int, end: Int) -> Bool {
   is_match(@index.rows, @index.target, @index.limits, start, end)
 }
+
+// The list has an item at this position, and its amount is zero in every quantity.
+pub spec fn Matches.is_blank(self, at: Int) -> Bool { is_blank_row(@index.rows, at) }
 
 // The number of pairs of a start and an end that are a match.
 pub spec fn Matches.exact_count(self) -> Int {
@@ -177,13 +180,50 @@ pub fn Matches.most_disjoint(self) -> List<Stretch> {
 // The answer is always a match too, so it keeps enough blanks to have the least size, or one item
 // if there's no such limit. Where that leaves a choice, it's the earliest.
 pub fn Matches.trim(self, one: Stretch) -> Stretch? {
+  claim (result is none) == not @has(one.start, one.end)
+  claim if result is some(trimmed) {
+    @has(trimmed.start, trimmed.end) and @only_drops_blanks(one, trimmed.start, trimmed.end)
+  }
+
+  // A blank only stays at an end if the answer would be too short without it.
+  claim if result is some(trimmed) and (@is_blank(trimmed.start) or @is_blank(trimmed.end - 1)) {
+    trimmed.size() == @index.limits.least
+  }
+
+  // Of all the matches that dropping blanks could leave, it's the shortest and then the earliest.
+  claim every start: Int, end: Int {
+    if result is some(trimmed) and @has(start, end) and @only_drops_blanks(one, start, end) {
+      is_shorter_or_earlier(trimmed, start, end)
+    }
+  }
+
+  claim never panics
+  claim terminates
+
   if not @index.has_match(one.start, one.end) { return none }
 
   least = @index.limits.least
   var start = one.start, end = one.end
-  while end - start > least and @index.is_blank(end - 1) { end -= 1 }
-  while end - start > least and @index.is_blank(start) { start += 1 }
+  while end - start > least and @index.is_blank(end - 1) {
+    invariant @has(start, end) and @only_drops_blanks(one, start, end)
+
+    end -= 1
+  }
+
+  while end - start > least and @index.is_blank(start) {
+    invariant @has(start, end) and @only_drops_blanks(one, start, end)
+
+    start += 1
+  }
+
   Stretch { start, end }
+}
+
+// The items from `start` up to `end` are inside `one`, and those of it on either side are blank.
+pub spec fn Matches.only_drops_blanks(self, one: Stretch, start: Int, end: Int) -> Bool {
+  one.start <= start < end <= one.end
+    and (every at in one.start..start { @is_blank(at) })
+    and every at in end..one.end { @is_blank(at) }
 }
 
 // These are all matches, in order, and no item is in two of them.

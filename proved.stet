@@ -1,7 +1,7 @@
 // Rules about several calls. This file is only here for its proofs, and users can't import it.
 
 import ./matches
-import ./stretches { BadLimits, Matches, Problem }
+import ./stretches { BadLimits, Matches, Problem, Stretch }
 
 // The count equals the number of stretches that listing yields.
 pub fn count_agrees_with_listing(found: Matches) -> Bool {
@@ -32,9 +32,17 @@ pub fn lists_each_match_once(found: Matches, start: Size, end: Size) -> Int {
   times
 }
 
+// Trimming a stretch that has already been trimmed changes nothing.
+pub fn trimming_twice_changes_nothing(found: Matches, one: Stretch) -> Bool {
+  claim result
+
+  trimmed = found.trim(one) else return true
+  found.trim(trimmed) == trimmed
+}
+
 // Any matches can be asked about, and cut out of their list. A function's own `never panics`
 // doesn't show that, since it could still turn a long list away by a `require`.
-pub fn asks_everything(items: [Int], found: Matches) {
+pub fn asks_everything(items: [Int], found: Matches, one: Stretch) {
   proved require every start: Int, end: Int {
     if found.has(start, end) { end <= items.size }
   }
@@ -44,6 +52,7 @@ pub fn asks_everything(items: [Int], found: Matches) {
   _ = found.count()
   _ = found.longest()
   _ = found.shortest()
+  _ = found.trim(one)
   for _ in found.iter() {}
   _ = stretches.cut_out(items, found.most_disjoint())
 }

@@ -64,6 +64,11 @@ pub spec fn cancels(rows: [List<Int>], quantities: Int, start: Int, end: Int) ->
     and every quantity in 0..quantities { total(rows[start..end], quantity) == 0 }
 }
 
+// There's a row at this position, and its amount is zero in every quantity.
+pub spec fn is_blank_row(rows: [List<Int>], at: Int) -> Bool {
+  0 <= at < rows.size and every amount in rows[at] { amount == 0 }
+}
+
 // Two starts reach the target at the same end exactly when the rows between them cancel.
 pub proof fn starts_differ_by_nothing(rows: [List<Int>], target: [Int], start: Int, end: Int) {
   require reaches(rows, target, start, end)

@@ -10,7 +10,7 @@ import ./index
 import ./limits { Limits, are_allowed, is_within }
 import ./listing
 import ./matches
-import ./stretch { outside, reaches }
+import ./stretch { is_blank_row, outside, reaches }
 
 pub type Stretch = stretch.Stretch
 pub type Matches = matches.Matches
@@ -38,6 +38,12 @@ pub fn find<T, E>(items: [T], target: [Int], amounts_of: fn(T) -> List<Int> fail
   claim if succeeds {
     every start: Int, end: Int {
       result.has(start, end) == reaches(items.map(amounts_of), target, start, end)
+    }
+  }
+
+  claim if succeeds {
+    every at: Int {
+      result.is_blank(at) == is_blank_row(items.map(amounts_of), at)
     }
   }
 
@@ -72,6 +78,12 @@ pub fn find_within<T, E>(
       result.has(start, end)
         == (reaches(items.map(amounts_of), target, start, end)
           and is_within(end - start, least_size, most_size))
+    }
+  }
+
+  claim if succeeds {
+    every at: Int {
+      result.is_blank(at) == is_blank_row(items.map(amounts_of), at)
     }
   }
 
