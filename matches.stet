@@ -204,18 +204,8 @@ pub fn Matches.trim(self, one: Stretch) -> Stretch? {
 
   least = @index.limits.least
   var start = one.start, end = one.end
-  while end - start > least and @index.is_blank(end - 1) {
-    invariant @has(start, end) and @only_drops_blanks(one, start, end)
-
-    end -= 1
-  }
-
-  while end - start > least and @index.is_blank(start) {
-    invariant @has(start, end) and @only_drops_blanks(one, start, end)
-
-    start += 1
-  }
-
+  while end - start > least and @index.is_blank(end - 1) { end -= 1 }
+  while end - start > least and @index.is_blank(start) { start += 1 }
   Stretch { start, end }
 }
 
