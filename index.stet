@@ -6,11 +6,12 @@
 // visits every start that matches. With limits, the first link skips the starts that are too near,
 // and the walk ends at one that's too far.
 
+import cost
 import ./counting { cancels_at }
 import ./limits { Limits, no_limits }
 import ./narrowing
 import ./stretch {
-  cancels, is_blank_row, is_farthest, is_match, reaches, starts_differ_by_nothing, total,
+  Stretch, cancels, is_blank_row, is_farthest, is_match, reaches, starts_differ_by_nothing, total,
 }
 
 // Why a list or a target was refused. `item` is a position in the list.
@@ -113,11 +114,13 @@ proof fn groups_cancel(rows: [List<Int>], quantities: Int, groups: [Size], start
   claim (groups[start] == groups[end]) == (start == end or cancels(rows, quantities, start, end))
 }
 
-// Whether `start..end` is a match. It only follows the links that are inside that stretch.
-pub fn Index.has_match(self, start: Size, end: Size) -> Bool {
-  claim result == is_match(@rows, @target, @limits, start, end)
+// Whether the stretch is a match. It only follows the links that are inside it.
+pub fn Index.has_match(self, one: Stretch) -> Bool {
+  claim result == is_match(@rows, @target, @limits, one.start, one.end)
+  claim cost.steps() <= one.size()
 
-  if end >= @nearest_start.size or end - start > @limits.most { return false }
+  Stretch { start, end } = one
+  if end >= @nearest_start.size or one.size() > @limits.most { return false }
   var link = @nearest_start[end]
   while link is some(later) and later > start {
     invariant if link is some(at) {
@@ -125,6 +128,7 @@ pub fn Index.has_match(self, start: Size, end: Size) -> Bool {
     }
 
     invariant if is_match(@rows, @target, @limits, start, end) { link is some(at) and start <= at }
+    invariant cost.steps() <= end - max(link else start, start)
     decreases link else -1
 
     proof starts_differ_by_nothing(@rows, @target, later, end)

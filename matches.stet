@@ -1,5 +1,6 @@
 // Answers questions about the stretches that reach a target, and are within any limits.
 
+import cost
 import ./counting { matches_before }
 import ./index { Index }
 import ./listing { Listing }
@@ -197,10 +198,12 @@ pub fn Matches.trim(self, one: Stretch) -> Stretch? {
     }
   }
 
+  // Its work doesn't depend on the rest of the list.
+  claim cost.steps() <= 2 * one.size()
   claim never panics
   claim terminates
 
-  if not @index.has_match(one.start, one.end) { return none }
+  if not @index.has_match(one) { return none }
 
   least = @index.limits.least
   var start = one.start, end = one.end
