@@ -68,6 +68,30 @@ longer than the list, up to the largest Int.
   It holds the `least_size` and `most_size` that you gave. Otherwise these calls map items and fail
   just as `find` and `cancel` do.
 
+## Trimming blank items
+An item is blank if its amount is zero in every quantity, like a memo line or a skipped run. It adds
+nothing to a total, so a match may take in any that lie beside it. `trim` drops them from both ends.
+
+```stet
+import ledger/stretches
+
+fn main() {
+  cents: List<Int> = [0, 0, 5, -5, 0, 9]
+  found = stretches.find(cents, [0], amount => [amount])
+  if found.longest() is some(best) and found.trim(best) is some(trimmed) {
+    Console.print("{best.start}..{best.end}")  // 0..5
+    Console.print("{trimmed.start}..{trimmed.end}")  // 2..4
+  }
+}
+```
+
+- Blanks between other items stay in, and items that only cancel each other aren't blank.
+- It gives none if the stretch isn't one of `found`'s matches: if it misses the target, is outside
+  the limits or runs past the end of the list.
+- **The answer is always a match too, so some blanks may stay.** A match that's all blank keeps its
+  first item, and with a `least_size`, trimming stops at that size. The blanks at the end go first,
+  so with a least size of 3, the example's 0..5 would trim to 1..4.
+
 ## Calls
 A `Stretch` stands for `items[start..end]`. Its `size()` is at least 1.
 
@@ -79,6 +103,7 @@ A `Stretch` stands for `items[start..end]`. Its `size()` is at least 1.
 | `found.iter()` | Each of them as it's asked for, by where they end and then shortest first. |
 | `found.longest()`, `found.shortest()` | That match, or none. A tie goes to the earliest. |
 | `found.most_disjoint()` | As many matches as can be chosen without sharing an item, in order. |
+| `found.trim(stretch)` | That match without the blank items at its ends, or none if it isn't a match. |
 | `cancel(items, amounts_of)` | The zero-sum stretches that it `removed`, and the items `remaining`. It leaves as few as it can. |
 | `cancel_within(items, amounts_of, most_size)` | The same, but it only removes stretches of up to that size. |
 | `cut_out(items, stretches)` | The items that are in none of the stretches. It panics unless those are in order, inside the list and don't overlap, as `most_disjoint`'s are. |
@@ -91,22 +116,27 @@ An amount can be any Int, and totals are exact even beyond 64 bits. `find` and `
 target (for `cancel`, than the first item). If `amounts_of` fails, they pass that failure on.
 
 Time and memory grow in proportion to the number of amounts, whatever the limits are, and listing
-adds a constant time for each match that it gives. Each call on `found` goes over the index again,
-so keep an answer that you need often.
+adds a constant time for each match that it gives. `trim` only looks at the stretch that it's given.
+Each other call on `found` goes over the index again, so keep an answer that you need often.
 Five million items with three quantities took about two seconds to index or to cancel, and about
 130 bytes each when no running total repeated. Each further quantity adds about 16 bytes to that.
 
 ## What's proved
 Here `find` and `cancel` include their `_within` forms, and a match has to be within the limits, if
 there are some.
-- Every stretch that's found or removed is nonempty, is within the limits, and meets the target
-  exactly in every quantity.
+- Every stretch that's found, trimmed or removed is nonempty, is within the limits, and meets the
+  target exactly in every quantity.
 - Listing yields every match once, by where they end and then shortest first, and the count equals
   the number that it yields.
 - `longest` and `shortest` return the longest and the shortest match, the earliest if several tie,
   and return none only if there's no match.
 - `most_disjoint`'s stretches share no item, and no larger set of matches does that. Each ends as
   early as it can, and is then as short as it can be.
+- `trim` returns none just when the stretch isn't a match. It only drops blank items, and only from
+  the two ends. A blank only stays at an end if the answer has the least size, or one item, and then
+  it's the earliest such answer. Trimming again changes nothing.
+- `trim` takes at most two steps for each item of its stretch, however long the list is. A step is
+  about one turn of a loop.
 - `cancel` keeps the list's totals, and keeps the remaining items in order. No other set of separate
   zero-sum stretches within the limit would leave fewer items. If another would leave as few, then
   `cancel` keeps the last item that the two differ on.
@@ -132,10 +162,10 @@ library's claims, and take it that memory doesn't run out. The index holds up to
 running totals.
 
 ## What's only tested, or checked at run time
-- **Time** isn't proved. Every call is tested on lists of 200,000 items under a limit on steps, and
-  on five million under a limit on CPU time. Limits that shut out billions of matches are tested on
-  up to a million. That catches work that grows with the square of the list, on the few shapes of
-  list that are tried, but not code that's just a few times slower.
+- **Time** isn't proved, apart from `trim`'s steps. Every call is tested on lists of 200,000 items
+  under a limit on steps, and on five million under a limit on CPU time. Limits that shut out
+  billions of matches are tested on up to a million. That catches work that grows with the square of
+  the list, on the few shapes of list that are tried, but not code that's just a few times slower.
 - **Memory** was only measured by hand.
 - **Only tests cover** other types of item, and the wording of a `Problem` or a `BadLimits`.
 - **Adding the package** is tested in a new program and over another copy, and so is what each

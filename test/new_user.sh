@@ -64,6 +64,8 @@ diff - "$work/all_printed" > "$log" <<'END' || fail "The README's examples have 
 [900, 200, -200]
 [700, 125, -300, -525]
 1..21
+0..5
+2..4
 END
 
 echo "its claims"

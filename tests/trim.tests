@@ -66,5 +66,6 @@ test "trimming stops at the least size, and drops the blanks at the end first" {
   expect find_within(amounts, 0, least: 3).trim(span(2, 6)) == span(2, 5)
   expect find_within(amounts, 0, least: 5).trim(span(0, 6)) == span(0, 5)
   expect find_within(amounts, 0, least: 6).trim(span(0, 6)) == span(0, 6)
+  expect find_within([0, 0, 5, -5, 0, 9], 0, least: 3).trim(span(0, 5)) == span(1, 4)
   expect find_within([0, 0, 0, 0], 0, least: 2).trim(span(1, 4)) == span(1, 3)
 }
