@@ -135,8 +135,6 @@ there are some.
 - `trim` returns none just when the stretch isn't a match. It only drops blank items, and only from
   the two ends. A blank only stays at an end if the answer has the least size, or one item, and then
   it's the earliest such answer. Trimming again changes nothing.
-- `trim` takes at most two steps for each item of its stretch, however long the list is. A step is
-  about one turn of a loop.
 - `cancel` keeps the list's totals, and keeps the remaining items in order. No other set of separate
   zero-sum stretches within the limit would leave fewer items. If another would leave as few, then
   `cancel` keeps the last item that the two differ on.
@@ -162,10 +160,11 @@ library's claims, and take it that memory doesn't run out. The index holds up to
 running totals.
 
 ## What's only tested, or checked at run time
-- **Time** isn't proved, apart from `trim`'s steps. Every call is tested on lists of 200,000 items
-  under a limit on steps, and on five million under a limit on CPU time. Limits that shut out
-  billions of matches are tested on up to a million. That catches work that grows with the square of
-  the list, on the few shapes of list that are tried, but not code that's just a few times slower.
+- **Time** isn't proved. Every call is tested on lists of 200,000 items under a limit on steps, and
+  on five million under a limit on CPU time. Limits that shut out billions of matches are tested on
+  up to a million, and so is trimming each match of a listing. That catches work that grows with the
+  square of the list, on the few shapes of list that are tried, but not code that's just a few times
+  slower.
 - **Memory** was only measured by hand.
 - **Only tests cover** other types of item, and the wording of a `Problem` or a `BadLimits`.
 - **Adding the package** is tested in a new program and over another copy, and so is what each

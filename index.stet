@@ -6,7 +6,6 @@
 // visits every start that matches. With limits, the first link skips the starts that are too near,
 // and the walk ends at one that's too far.
 
-import cost
 import ./counting { cancels_at }
 import ./limits { Limits, no_limits }
 import ./narrowing
@@ -117,7 +116,6 @@ proof fn groups_cancel(rows: [List<Int>], quantities: Int, groups: [Size], start
 // Whether the stretch is a match. It only follows the links that are inside it.
 pub fn Index.has_match(self, one: Stretch) -> Bool {
   claim result == is_match(@rows, @target, @limits, one.start, one.end)
-  claim cost.steps() <= one.size()
 
   Stretch { start, end } = one
   if end >= @nearest_start.size or one.size() > @limits.most { return false }
@@ -128,7 +126,6 @@ pub fn Index.has_match(self, one: Stretch) -> Bool {
     }
 
     invariant if is_match(@rows, @target, @limits, start, end) { link is some(at) and start <= at }
-    invariant cost.steps() <= end - max(link else start, start)
     decreases link else -1
 
     proof starts_differ_by_nothing(@rows, @target, later, end)

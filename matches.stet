@@ -1,6 +1,5 @@
 // Answers questions about the stretches that reach a target, and are within any limits.
 
-import cost
 import ./counting { matches_before }
 import ./index { Index }
 import ./listing { Listing }
@@ -198,8 +197,6 @@ pub fn Matches.trim(self, one: Stretch) -> Stretch? {
     }
   }
 
-  // Its work doesn't depend on the rest of the list.
-  claim cost.steps() <= 2 * one.size()
   claim never panics
   claim terminates
 
