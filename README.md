@@ -122,8 +122,8 @@ Five million items with three quantities took about two seconds to index or to c
 130 bytes each when no running total repeated. Each further quantity adds about 16 bytes to that.
 
 ## What's proved
-Here `find` and `cancel` include their `_within` forms, and a match has to be within the limits, if
-there are some.
+Here `find` and `cancel` include their `_within` forms. A match is a stretch that meets the target
+and is within any limits that you gave.
 - Every stretch that's found, trimmed or removed is nonempty, is within the limits, and meets the
   target exactly in every quantity.
 - Listing yields every match once, by where they end and then shortest first, and the count equals
@@ -133,31 +133,35 @@ there are some.
 - `most_disjoint`'s stretches share no item, and no larger set of matches does that. Each ends as
   early as it can, and is then as short as it can be.
 - `trim` returns none just when the stretch isn't a match. It only drops blank items, and only from
-  the two ends. A blank only stays at an end if the answer has the least size, or one item, and then
-  it's the earliest such answer. Trimming again changes nothing.
+  the two ends. It drops them all, unless that would leave no items, or fewer than the least size.
+  Then it keeps just enough, and drops those at the end first. Trimming again changes nothing.
 - `cancel` keeps the list's totals, and keeps the remaining items in order. No other set of separate
-  zero-sum stretches within the limit would leave fewer items. If another would leave as few, then
-  `cancel` keeps the last item that the two differ on.
+  zero-sum stretches within the limit would leave fewer items. In a tie, it keeps the later item,
+  so `5, -5, 5` loses its first two.
 - Without a limit, no stretch of what remains cancels. With one, no zero-sum stretch of the original
   list that's within it remains whole.
-- The stretches that `cancel` reports never overlap or nest, and none is two that each cancel.
+- The stretches that `cancel` reports never overlap or nest, and none of them could be split into
+  two that each cancel.
 - `cut_out` returns just the items outside the stretches, in order.
-- `find` and `cancel` fail in the cases above, and in no others. A wrong number of amounts is
-  reported for the first item that has one, with its position and both numbers. Bad limits are
-  reported as they were given, and `amounts_of` isn't called at all.
+- `find` and `cancel` fail just when the limits are bad, there are no quantities, an item has the
+  wrong number of amounts, or `amounts_of` fails. They name the first item with a wrong number, and
+  say how many it has and should have. Bad limits are reported as you gave them, before any item is
+  looked at.
 - Both call `amounts_of` once for each item, from first to last, and only stop early if they fail.
   They never call it again once it has failed or an item is refused, and its failure comes back
   unchanged.
 - Every call comes to an end without a panic, if your `amounts_of` does. There are two exceptions:
-  `count` may panic from 2^32 items on, and `cut_out` does on stretches that break its conditions.
-  Those from `most_disjoint` never break them, and no running total can overflow.
+  `count` may panic from 2^32 items on, and `cut_out` panics on stretches that overlap, are out of
+  order or run past the list. Those that `most_disjoint` gives for the same list are always safe.
+- No running total can overflow.
 
-The proofs cover lists of any length, with any number of quantities. `find`, `cancel` and `cut_out`
-are generic, and are proved for Int items. The code behind them only sees the amounts. What `find`
-and `cancel` answer is proved for any `amounts_of` that has no effects, and the order of its calls
-for one that records them and may return anything, or fail. The proofs rely on the standard
-library's claims, and take it that memory doesn't run out. The index holds up to 2^32 - 1 different
-running totals.
+The proofs cover lists of any length, with any number of quantities. They take it that:
+- Your items are Ints. Other types run the same code, which only looks at their amounts.
+- Your `amounts_of` has no effects, such as changing a variable or reading a file. The rule on the
+  order of its calls doesn't need that.
+- Memory doesn't run out, and the list has fewer than 2^32 different running totals, which is all
+  that the index can hold.
+- The standard library's own claims are true.
 
 ## What's only tested, or checked at run time
 - **Time** isn't proved. Every call is tested on lists of 200,000 items under a limit on steps, and
@@ -167,10 +171,13 @@ running totals.
   slower.
 - **Memory** was only measured by hand.
 - **Only tests cover** other types of item, and the wording of a `Problem` or a `BadLimits`.
+- **Leaving a limit out** of `find_within` means that there's no such limit. That's proved if you
+  pass `none` for it, but otherwise it's only tested, and for `most_size` only on one short list.
 - **Adding the package** is tested in a new program and over another copy, and so is what each
-  example above prints. `stet add` passes, with a note that the claims may rule out a call of
-  `panic` and a few guards. They do, apart from the exceptions under "What's proved".
-- **Checked on every call** are `cut_out`'s conditions, and that the count fits in an Int.
+  example above prints. `stet add` passes, but notes a call of `panic`, a few unproved guards and a
+  loop that may not end. The proofs rule those out, apart from the two panics named above.
+- **Checked on every call** are `cut_out`'s conditions, and that the count fits in an Int. If you
+  build a `Stretch` yourself, that panics unless its start is before its end.
 
 As a check on the claims themselves, the tests compare the whole answer of each call on `Matches`,
 and of `cancel`, with a model that tries every stretch. That includes ties, and how removed
