@@ -1,11 +1,7 @@
 # Notes
 
 ## Open questions about the spec
-1. **What should trimming give when the result would be too short to be a match?** Dropping every
-   blank at the ends can leave fewer items than the least size, or no items if all are blank. That
-   would break rule 1, and rule 11 too, since trimming such a stretch again would give none. So for
-   now trimming stops at the least size, or at one item, and some blanks stay. Would you rather be
-   given none there, or the match unchanged?
+None.
 
 ## Rules that must always hold
 1. Every stretch that I'm given, found, trimmed or removed, has at least one item, is within my
@@ -27,6 +23,7 @@
 10. Trimming only drops blank items, and only from the two ends. An item is blank if its amount is
     zero in every quantity.
 11. Trimming a stretch that I've already trimmed changes nothing.
+12. A limit that I leave out shuts out no match, however long my list is.
 
 ## Other rules
 - Each of the matches that don't overlap ends as early as it can, and is then as short as it can be.
@@ -37,5 +34,6 @@
 - If the limits are bad and the target is empty too, it's the limits that are refused.
 - Trimming gives none just when the stretch isn't one of the matches. Its time may grow with the
   stretch, but not with the rest of the list.
-- If trimming has to keep some blanks, it gives the earliest stretch that it can, so it drops those
-  at the end first.
+- Trimming stops at the least size, or at one item, so its answer is always a match. If it has to
+  keep some blanks, it drops those at the end first.
+- Cutting out refuses stretches that overlap, since removing those could change the totals.
