@@ -64,6 +64,9 @@ diff - "$work/all_printed" > "$log" <<'END' || fail "The README's examples have 
 [900, 200, -200]
 [700, 125, -300, -525]
 1..21
+[450]
+[200, 250, 900, -400, -500]
+[200, 250]
 0..5
 2..4
 END

@@ -18,6 +18,17 @@ test "a limit can change which of two stretches that overlap is removed" {
   expect cancel([5, -5, 1, 2, 2], 3) == Cancellation { removed: [span(0, 2)], remaining: [1, 2, 2] }
 }
 
+test "even a small limit splits a reversal, if that leaves fewer items" {
+  expect cancel([450, -450, 200, 250], 3)
+    == Cancellation { removed: [span(1, 4)], remaining: [450] }
+}
+
+test "canceling pairs first keeps a reversal whole, and a wider limit then takes the rest" {
+  first = cancel([450, -450, 200, 250, 900, -400, -500], 2)
+  expect first.removed == [span(0, 2)]
+  expect cancel(first.remaining, 3) == Cancellation { removed: [span(2, 5)], remaining: [200, 250] }
+}
+
 test "items that were too far apart stay, even if all between them goes" {
   expect cancel([5, 3, -3, -5], 4) == Cancellation { removed: [span(0, 4)], remaining: [] }
   expect cancel([5, 3, -3, -5], each(3, 2))
