@@ -29,6 +29,28 @@ test "canceling pairs first keeps a reversal whole, and a wider limit then takes
   expect cancel(first.remaining, 3) == Cancellation { removed: [span(2, 5)], remaining: [200, 250] }
 }
 
+// Few prices, so that they often repeat.
+type Price = Int where 1 <= it <= 4
+data Sale { price: Price, is_reversed: Bool }
+data Entry { sale: Int, cents: Int }
+
+test "canceling pairs leaves just the open sales, if each reversal comes straight after" (
+  sales: List<Sale>,
+) {
+  var ledger = List<Entry>(), open = List<Entry>()
+  for at, sale in sales {
+    entry = Entry { sale: at, cents: sale.price }
+    ledger.push(entry)
+    if sale.is_reversed {
+      ledger.push(Entry { ..entry, cents: -sale.price })
+    } else {
+      open.push(entry)
+    }
+  }
+
+  expect stretches.cancel_within(ledger, entry => [entry.cents], most_size: 2).remaining == open
+}
+
 test "items that were too far apart stay, even if all between them goes" {
   expect cancel([5, 3, -3, -5], 4) == Cancellation { removed: [span(0, 4)], remaining: [] }
   expect cancel([5, 3, -3, -5], each(3, 2))
