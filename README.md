@@ -35,9 +35,12 @@ outcome.
 ## Limits on size
 **In a long list, stretches match by chance.** Hundreds of unrelated entries can happen to add up to
 zero, and `cancel` removes them as one stretch. In one ledger of 10,000 entries, it removed 651 of
-the 976 that were really open, where a limit of 10 entries would have left exactly those 976. So if
-you know how long a real match can be, say so. Filtering afterward doesn't work, since the answers
-have by then been chosen from all the matches.
+the 976 that were really open. So if you know how long a real match can be, say so. Filtering
+afterward doesn't work, since the answers have by then been chosen from all the matches.
+
+**A limit makes chance matches rarer, but doesn't rule them out, above all where amounts repeat.**
+A limit of 10 happened to leave exactly those 976. But in another ledger of 10,000 entries, with 20
+repeating prices, the same limit hid 182 of the 3,408 that were open.
 
 ```stet
 import ledger/stretches
@@ -67,6 +70,35 @@ longer than the list, up to the largest Int.
 - A limit below 1, or a least above the most, fails with `BadLimits` before any item is looked at.
   It holds the `least_size` and `most_size` that you gave. Otherwise these calls map items and fail
   just as `find` and `cancel` do.
+
+### Putting reversals first
+Amounts alone can't tell which entries belong together, so canceling has one rule: leave the fewest
+items. Even with a small limit, that can part an entry from its reversal, and hide open entries
+instead. To put reversals first, cancel with a most size of 2, and then cancel what remains with the
+wider limit.
+
+```stet
+import ledger/stretches
+
+fn main() {
+  // The 450 was reversed, and the 900 was paid in two parts. The 200 and the 250 are open.
+  cents: List<Int> = [450, -450, 200, 250, 900, -400, -500]
+
+  // In one step, -450, 200 and 250 cancel by chance, and the entry that was reversed is left.
+  at_once = stretches.cancel_within(cents, amount => [amount], most_size: 3)
+  Console.print("{at_once.remaining}")  // [450]
+
+  // In two steps, the reversal goes first.
+  first = stretches.cancel_within(cents, amount => [amount], most_size: 2)
+  Console.print("{first.remaining}")  // [200, 250, 900, -400, -500]
+  second = stretches.cancel_within(first.remaining, amount => [amount], most_size: 3)
+  Console.print("{second.remaining}")  // [200, 250]
+}
+```
+
+- **The second step can still match by chance.** So can the first, where two unrelated entries with
+  opposite amounts lie side by side.
+- The second step's sizes, and the positions in `second.removed`, are those of the shorter list.
 
 ## Trimming blank items
 An item is blank if its amount is zero in every quantity, like a memo line or a skipped run. It adds
