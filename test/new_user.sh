@@ -67,6 +67,9 @@ diff - "$work/all_printed" > "$log" <<'END' || fail "The README's examples have 
 [450]
 [200, 250, 900, -400, -500]
 [200, 250]
+[450, -450]
+1..2
+[]
 0..5
 2..4
 END

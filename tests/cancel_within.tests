@@ -64,6 +64,11 @@ test "stretches that touch are measured separately, and the later item still sta
   expect cancel(amounts, 1) == Cancellation { removed: [span(3, 4)], remaining: [5, -5, 5, 7, -7] }
 }
 
+test "a blank counts toward the size, so one can keep an entry from its reversal" {
+  expect cancel([450, 0, -450], 2) == Cancellation { removed: [span(1, 2)], remaining: [450, -450] }
+  expect cancel([450, 0, -450], 3) == Cancellation { removed: [span(0, 3)], remaining: [] }
+}
+
 test "size counts items, however many quantities they have" {
   rows: List<List<Int>> = [[2, 1], [-2, 0], [0, -1], [4, 2], [-4, -2]]
   expect cancel_rows(rows, 2) == Cancellation { removed: [span(3, 5)], remaining: rows[..3] }

@@ -108,6 +108,10 @@ test "the shortest match may have negative amounts" {
   expect find([1, 1, 1, 1, 9, -5], 4).shortest() == span(4, 6)
 }
 
+test "a blank is a match for zero by itself" {
+  expect find([450, 0, -450], 0).shortest() == span(1, 2)
+}
+
 test "the longest stretch with equal numbers of each outcome" {
   found = stretches.find("wwwldlwdll".bytes, [0, 0], outcome => match outcome {
     'w' => [1, 1]
