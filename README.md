@@ -46,7 +46,8 @@ repeating prices, the same limit hid 182 of the 3,408 that were open.
 import ledger/stretches
 
 fn main() {
-  // A clerk knows that a reversal comes straight after its entry. The last four cancel by chance.
+  // A clerk knows that a reversal comes straight after its entry, with not even a memo line
+  // between them. The last four cancel by chance.
   cents: List<Int> = [450, -450, 700, 125, -300, -525]
   outcome = stretches.cancel_within(cents, amount => [amount], most_size: 2)
   Console.print("{outcome.remaining}")  // [700, 125, -300, -525]
@@ -58,8 +59,8 @@ fn main() {
 }
 ```
 
-Size is the number of items, whatever their amounts, and both limits are inclusive. Either may be
-longer than the list, up to the largest Int.
+Size is the number of items, including [blank ones](#blank-items), and both limits are inclusive.
+Either may be longer than the list, up to the largest Int.
 - With `find_within`, every call on `found` answers for just the matches within the limits. So the
   longest may be part of a stretch that's too long, and the shortest may contain one that's too
   short.
@@ -100,9 +101,35 @@ fn main() {
   opposite amounts lie side by side.
 - The second step's sizes, and the positions in `second.removed`, are those of the shorter list.
 
-## Trimming blank items
-An item is blank if its amount is zero in every quantity, like a memo line or a skipped run. It adds
-nothing to a total, so a match may take in any that lie beside it. `trim` drops them from both ends.
+## Blank items
+An item is blank if its amount is zero in every quantity, like a memo line or a skipped run.
+**A blank counts toward a size, and is a match for 0 by itself.** So a memo line can hide a
+reversal. If blanks shouldn't count, leave them out of your list. Positions are then those of the
+shorter list.
+
+```stet
+import ledger/stretches
+
+fn main() {
+  // With the memo line, the reversal takes three items. So only the memo line is removed.
+  cents: List<Int> = [450, 0, -450]
+  outcome = stretches.cancel_within(cents, amount => [amount], most_size: 2)
+  Console.print("{outcome.remaining}")  // [450, -450]
+
+  // The shortest match for 0 is the memo line alone.
+  found = stretches.find(cents, [0], amount => [amount])
+  if found.shortest() is some(best) { Console.print("{best.start}..{best.end}") }  // 1..2
+
+  // Without it, the reversal cancels.
+  no_blanks = cents.filter(amount => amount != 0)
+  cleared = stretches.cancel_within(no_blanks, amount => [amount], most_size: 2)
+  Console.print("{cleared.remaining}")  // []
+}
+```
+
+### Trimming them
+A blank adds nothing to a total, so a match may take in any that lie beside it. `trim` drops them
+from both ends.
 
 ```stet
 import ledger/stretches
