@@ -42,6 +42,14 @@ expect_prints_as_shown() {
   diff "$work/shown" "$work/printed" > "$log" || fail "The README's ${1##*/} printed other lines:"
 }
 
+# Looks for a warning that no example can show, in what a user would read.
+expect_mentions() {
+  words=$1
+  shift
+  run "$@"
+  grep -qiF -e "$words" "$log" || fail "\`$*\` doesn't mention \"$words\":"
+}
+
 cd "$work"
 awk '/^```/ { inside = /^```stet/; count += inside; next } inside { print > ("example_" count) }' \
   "$package/README.md"
@@ -73,6 +81,11 @@ diff - "$work/all_printed" > "$log" <<'END' || fail "The README's examples have 
 0..5
 2..4
 END
+
+echo "the warnings"
+expect_mentions "label" stet doc ledger/stretches.find_within
+expect_mentions "label" stet doc ledger/stretches.cancel_within
+expect_mentions "label" cat "$package/README.md"
 
 echo "its claims"
 expect_passes prove deps

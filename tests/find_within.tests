@@ -29,6 +29,14 @@ test "the shortest may contain a stretch that's too short" {
   expect found.longest() == span(0, 6) and found.shortest() == span(0, 4)
 }
 
+test "a lone limit is the least size, unless it's labeled as the most" {
+  amounts: List<Int> = [450, -450, 700, 125, -300, -525]
+  unlabeled = stretches.find_within(amounts, [0], amount => [amount], 2)
+  expect unlabeled.iter().list() == [span(0, 2), span(2, 6), span(0, 6)]
+  labeled = stretches.find_within(amounts, [0], amount => [amount], most_size: 2)
+  expect labeled.iter().list() == [span(0, 2)]
+}
+
 test "limits may leave no match" {
   found = each(
     find(alternating, 0, least: 3, most: 3),
