@@ -59,6 +59,10 @@ fn main() {
 }
 ```
 
+**Always label a limit, as these examples do.** A lone limit with no label is the most size in
+`cancel_within`, but the *least* size in `find_within`. Finding 0 in the `cents` above with
+`most_size: 2` lists just 0..2. With a bare `2`, it lists 0..2, 2..6 and 0..6.
+
 Size is the number of items, including [blank ones](#blank-items), and both limits are inclusive.
 Either may be longer than the list, up to the largest Int.
 - With `find_within`, every call on `found` answers for just the matches within the limits. So the
@@ -157,14 +161,14 @@ A `Stretch` stands for `items[start..end]`. Its `size()` is at least 1.
 | Call | What it returns |
 |-|-|
 | `find(items, target, amounts_of)` | The `Matches`: the stretches whose amounts add up to `target`. |
-| `find_within(items, target, amounts_of, least_size, most_size)` | The same, for just the stretches of those sizes. Either limit can be left out. |
+| `find_within(items, target, amounts_of, least_size: a, most_size: b)` | The same, for just the stretches of those sizes. Either limit can be left out, so label them. |
 | `found.count()` | How many there are, including those that overlap. |
 | `found.iter()` | Each of them as it's asked for, by where they end and then shortest first. |
 | `found.longest()`, `found.shortest()` | That match, or none. A tie goes to the earliest. |
 | `found.most_disjoint()` | As many matches as can be chosen without sharing an item, in order. |
 | `found.trim(stretch)` | That match without the blank items at its ends, or none if it isn't a match. |
 | `cancel(items, amounts_of)` | The zero-sum stretches that it `removed`, and the items `remaining`. It leaves as few as it can. |
-| `cancel_within(items, amounts_of, most_size)` | The same, but it only removes stretches of up to that size. |
+| `cancel_within(items, amounts_of, most_size: b)` | The same, but it only removes stretches of up to that size. |
 | `cut_out(items, stretches)` | The items that are in none of the stretches. It panics unless those are in order, inside the list and don't overlap, as `most_disjoint`'s are. |
 
 An item can be of any type, even one that borrows, such as a line from `text.lines()`. `cancel` and

@@ -53,6 +53,9 @@ pub fn find<T, E>(items: [T], target: [Int], amounts_of: fn(T) -> List<Int> fail
 // Like `find`, but a match also has at least `least_size` items, and at most `most_size`. Either
 // may be left out, or be longer than the list.
 //
+// Always label a limit, as in `most_size: 2`. A lone one with no label is the least size here,
+// though it's the most size in `cancel_within`.
+//
 // It fails with `BadLimits` if one is below 1 or the least is above the most, before it looks at
 // any item.
 pub fn find_within<T, E>(
@@ -181,6 +184,9 @@ pub fn cancel<T: Copy, E>(items: [T], amounts_of: fn(T) -> List<Int> fails E) ->
 
 // Like `cancel`, but only removes stretches of at most `most_size` items. Those that touch are
 // measured separately. Size is measured in `items`, so a stretch of what remains may still cancel.
+//
+// Always label the limit, as in `most_size: 2`. A lone one with no label is the most size here,
+// though it's the least size in `find_within`.
 //
 // It fails with `BadLimits` if `most_size` is below 1, before it looks at any item.
 pub fn cancel_within<T: Copy, E>(
