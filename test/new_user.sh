@@ -86,6 +86,9 @@ echo "the warnings"
 expect_mentions "label" stet doc ledger/stretches.find_within
 expect_mentions "label" stet doc ledger/stretches.cancel_within
 expect_mentions "label" cat "$package/README.md"
+expect_mentions "native build" cat "$package/README.md"
+expect_mentions "2^24" cat "$package/README.md"
+expect_mentions "--lib wasm" cat "$package/README.md"
 
 echo "its claims"
 expect_passes prove deps
