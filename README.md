@@ -178,11 +178,23 @@ An amount can be any Int, and totals are exact even beyond 64 bits. `find` and `
 `Problem` if there are no quantities, or if an item has a different number of amounts than the
 target (for `cancel`, than the first item). If `amounts_of` fails, they pass that failure on.
 
+## Time and memory
 Time and memory grow in proportion to the number of amounts, whatever the limits are, and listing
 adds a constant time for each match that it gives. `trim` only looks at the stretch that it's given.
 Each other call on `found` goes over the index again, so keep an answer that you need often.
-Five million items with three quantities took about two seconds to index or to cancel, and about
-130 bytes each when no running total repeated. Each further quantity adds about 16 bytes to that.
+
+**This README's figures are for a native build, unless they name another.** Five million items with
+three quantities took about two seconds to index or to cancel, and about 130 bytes each when no
+running total repeated. Each further quantity adds about 16 bytes to that. The index holds fewer
+than 2^32 different running totals.
+
+**Built with `--lib js` and run under node, the index holds at most 2^24 totals (16,777,216), and
+memory may run out well before that.** Finding 1 in five million ones took about 5 seconds and
+1.5 GB. Ten million took about 7 GB, and may not finish, and 17 million ran out of memory.
+
+For a long list, use a native build, or `--lib wasm` if you call it from JavaScript. Wasm doesn't
+have that cap, and took 4 to 6 seconds for the 17 million. But it ran out of memory at 40 million,
+near 4 GB, so a list that long needs a native build.
 
 ## What's proved
 Here `find` and `cancel` include their `_within` forms. A match is a stretch that meets the target
@@ -222,8 +234,8 @@ The proofs cover lists of any length, with any number of quantities. They take i
 - Your items are Ints. Other types run the same code, which only looks at their amounts.
 - Your `amounts_of` has no effects, such as changing a variable or reading a file. The rule on the
   order of its calls doesn't need that.
-- Memory doesn't run out, and the list has fewer than 2^32 different running totals, which is all
-  that the index can hold.
+- Memory doesn't run out, and the index can hold all the list's different running totals. That's
+  fewer than 2^32 in a native build, and at most 2^24 in the `js` build.
 - The standard library's own claims are true.
 
 ## What's only tested, or checked at run time
@@ -232,7 +244,8 @@ The proofs cover lists of any length, with any number of quantities. They take i
   up to a million, and so is trimming each match of a listing. That catches work that grows with the
   square of the list, on the few shapes of list that are tried, but not code that's just a few times
   slower.
-- **Memory** was only measured by hand.
+- **Memory** was only measured by hand, and so were the `js` and `wasm` builds. The tests run a
+  native build.
 - **Only tests cover** other types of item, and the wording of a `Problem` or a `BadLimits`.
 - **Leaving a limit out** of `find_within` means that there's no such limit. That's proved if you
   pass `none` for it, but otherwise it's only tested, and for `most_size` only on one short list.
