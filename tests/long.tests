@@ -80,6 +80,25 @@ fn find_within(amounts: [Int], least: Int? = none, most: Int? = none) -> Matches
   stretches.find_within(amounts, [0], amount => [amount], least, most)
 }
 
+// These three can't use the helper above, since it passes none for a limit that's left out.
+test "when the most size is left out of the call" {
+  found = stretches.find_within(List.filled(size, 0), [0], amount => [amount], least_size: 2)
+  expect found.count() == 19_999_900_000
+  expect found.longest() == span(0, size) and found.shortest() == span(0, 2)
+}
+
+test "when the least size is left out of the call" {
+  found = stretches.find_within(List.filled(size, 0), [0], amount => [amount], most_size: 2)
+  expect found.count() == 399_999
+  expect found.longest() == span(0, 2) and found.shortest() == span(0, 1)
+}
+
+test "when both limits are left out of the call" {
+  found = stretches.find_within(List.filled(size, 0), [0], amount => [amount])
+  expect found.count() == 20_000_100_000
+  expect found.longest() == span(0, size) and found.shortest() == span(0, 1)
+}
+
 test "when both limits shut out billions of matches" {
   zeros = List.filled(size, 0)
   found = find_within(zeros, least: half, most: half + 1)
