@@ -201,6 +201,8 @@ Here `find` and `cancel` include their `_within` forms. A match is a stretch tha
 and is within any limits that you gave.
 - Every stretch that's found, trimmed or removed is nonempty, is within the limits, and meets the
   target exactly in every quantity.
+- A limit that you leave out of `find_within`, or give as `none`, shuts out no match, however long
+  the list is, and never gets the call refused.
 - Listing yields every match once, by where they end and then shortest first, and the count equals
   the number that it yields.
 - `longest` and `shortest` return the longest and the shortest match, the earliest if several tie,
@@ -231,7 +233,8 @@ and is within any limits that you gave.
 - No running total can overflow.
 
 The proofs cover lists of any length, with any number of quantities. They take it that:
-- Your items are Ints. Other types run the same code, which only looks at their amounts.
+- Your items are Ints, or for the rule on leaving a limit out, are just lists of their amounts.
+  Other types run the same code, which only looks at their amounts.
 - Your `amounts_of` has no effects, such as changing a variable or reading a file. The rule on the
   order of its calls doesn't need that.
 - Memory doesn't run out, and the index can hold all the list's different running totals. That's
@@ -247,8 +250,9 @@ The proofs cover lists of any length, with any number of quantities. They take i
 - **Memory** was only measured by hand, and so were the `js` and `wasm` builds. The tests run a
   native build.
 - **Only tests cover** other types of item, and the wording of a `Problem` or a `BadLimits`.
-- **Leaving a limit out** of `find_within` means that there's no such limit. That's proved if you
-  pass `none` for it, but otherwise it's only tested, and for `most_size` only on one short list.
+- **Which limit a lone unlabeled number is** in `find_within` is tested on one list.
+- **Putting reversals first** is tested on generated ledgers whose prices repeat, where each sale is
+  open or is reversed straight away. Nothing checks that your entries really belong together.
 - **Adding the package** is tested in a new program and over another copy, and so is what each
   example above prints. `stet add` passes, but notes a call of `panic`, a few unproved guards and a
   loop that may not end. The proofs rule those out, apart from the two panics named above.
