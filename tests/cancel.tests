@@ -1,16 +1,13 @@
 import stretches { Cancellation, Stretch, WrongAmountCount }
+import ./helpers { NotANumber, Unreadable, cancel, cancel_rows }
 import ./model { Case, Limit, NearLimit, Sample }
-
-fn cancel(amounts: [Int]) -> Cancellation<Int> { stretches.cancel(amounts, amount => [amount]) }
-
-fn cancel_rows(rows: [List<Int>]) -> Cancellation<List<Int>> { stretches.cancel(rows, row => row) }
 
 fn expect_keeps_the_rules(rows: [List<Int>], quantities: Size, most_size: Int? = none) {
   most = most_size else rows.size
   zero = List.filled(quantities, 0)
   positions = List.filled_by(rows.size, at => at)
   outcome = if most_size is some(limit) {
-    stretches.cancel_within(positions, at => rows[at], limit)
+    stretches.cancel_within(positions, at => rows[at], most_size: limit)
   } else {
     stretches.cancel(positions, at => rows[at])
   }
@@ -63,7 +60,7 @@ test "keeps the rules on every small case, with every limit" {
   for case in model.small_cases() {
     if case.target.all(amount => amount == 0) {
       for most in 1..=case.rows.size + 1 {
-        expect_keeps_the_rules(case.rows, case.target.size, most)
+        expect_keeps_the_rules(case.rows, case.target.size, most_size: most)
       }
     }
   }
@@ -71,12 +68,12 @@ test "keeps the rules on every small case, with every limit" {
 
 test "keeps the rules on generated cases, with a limit" (sample: Sample, most: Limit) {
   case = sample.to_case()
-  expect_keeps_the_rules(case.rows, case.target.size, most)
+  expect_keeps_the_rules(case.rows, case.target.size, most_size: most)
 }
 
 test "keeps the rules on crowded cases, with a limit" (seed: u64, most: NearLimit) {
   case = model.crowded_case(seed)
-  expect_keeps_the_rules(case.rows, case.target.size, most)
+  expect_keeps_the_rules(case.rows, case.target.size, most_size: most)
 }
 
 test "a stretch goes along with those that are nested in it" {
@@ -138,8 +135,6 @@ test "no item is mapped after one that's refused" {
   expect seen == [1, 2]
 }
 
-data NotANumber {}
-
 test "the caller's own failure passes through, for the first item or a later one" {
   texts: List<Text> = each(["x", "1"], ["1", "x"])
   expect stretches.cancel(texts, text => [
@@ -151,8 +146,6 @@ test "items may borrow, as the lines of a text do" {
   outcome = stretches.cancel("5\n-5\n7".lines(), line => [line.to_int() else fail NotANumber {}])
   expect outcome.remaining == ["7"]
 }
-
-data Unreadable { item: Int }
 
 test "the caller's first failure comes back, and no item is mapped after it" {
   first_bad = each(1, 2)

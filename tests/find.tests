@@ -1,22 +1,14 @@
-import stretches { Matches, Problem, Stretch, WrongAmountCount }
+import stretches { Matches, Problem, WrongAmountCount }
+import ./helpers { NotANumber, Unreadable, find, find_rows, find_rows_within, span }
 import ./model { Case, Limit, NearLimit, Sample }
-
-fn find(amounts: [Int], target: Int) -> Matches {
-  stretches.find(amounts, [target], amount => [amount])
-}
-
-fn find_rows(rows: [List<Int>], target: [Int]) -> Matches {
-  stretches.find(rows, target, row => row)
-}
-
-fn span(start: Size, end: Size) -> Stretch { Stretch { start, end } }
 
 fn expect_agrees_with_model(case: Case) {
   expect_answers_as_model(find_rows(case.rows, case.target), case)
 }
 
 fn expect_agrees_within_limits(case: Case) {
-  found = stretches.find_within(case.rows, case.target, row => row, case.least_size, case.most_size)
+  found =
+    find_rows_within(case.rows, case.target, least_size: case.least_size, most_size: case.most_size)
   expect_answers_as_model(found, case)
 }
 
@@ -195,15 +187,11 @@ test "no item is mapped after one that's refused" {
   expect seen == [1, 2]
 }
 
-data NotANumber {}
-
 test "the caller's own failure passes through" {
   expect stretches.find(["1", "x"], [0], text => [
     text.to_int() else fail NotANumber {},
   ]) fails NotANumber {}
 }
-
-data Unreadable { item: Int }
 
 test "the caller's first failure comes back, and no item is mapped after it" {
   first_bad = each(1, 2)

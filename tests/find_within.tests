@@ -1,17 +1,12 @@
 // Examples of finding with limits. find.tests compares it with the model.
 
-import stretches { BadLimits, Matches, Stretch, WrongAmountCount }
-
-fn find(amounts: [Int], target: Int, least: Int? = none, most: Int? = none) -> Matches {
-  stretches.find_within(amounts, [target], amount => [amount], least_size: least, most_size: most)
-}
-
-fn span(start: Size, end: Size) -> Stretch { Stretch { start, end } }
+import stretches { BadLimits, WrongAmountCount }
+import ./helpers { Unreadable, find, find_rows_within, find_within, span }
 
 const alternating: List<Int> = [1, -1, 1, -1, 1, -1]
 
 test "every call answers for just the matches within both limits" {
-  found = find(alternating, 0, least: 3, most: 4)
+  found = find_within(alternating, 0, least_size: 3, most_size: 4)
   expect found.count() == 3
   expect found.iter().list() == [span(0, 4), span(1, 5), span(2, 6)]
   expect found.longest() == span(0, 4) and found.shortest() == span(0, 4)
@@ -19,12 +14,12 @@ test "every call answers for just the matches within both limits" {
 }
 
 test "the longest may be part of a stretch that's too long" {
-  found = find(alternating, 0, most: 3)
+  found = find_within(alternating, 0, most_size: 3)
   expect found.count() == 5 and found.longest() == span(0, 2)
 }
 
 test "the shortest may contain a stretch that's too short" {
-  found = find(alternating, 0, least: 3)
+  found = find_within(alternating, 0, least_size: 3)
   expect found.count() == 4
   expect found.longest() == span(0, 6) and found.shortest() == span(0, 4)
 }
@@ -37,11 +32,16 @@ test "a lone limit is the least size, unless it's labeled as the most" {
   expect labeled.iter().list() == [span(0, 2)]
 }
 
+test "two limits with no labels are the least size, and then the most" {
+  found = stretches.find_within(alternating, [0], amount => [amount], 3, 4)
+  expect found.iter().list() == [span(0, 4), span(1, 5), span(2, 6)]
+}
+
 test "limits may leave no match" {
   found = each(
-    find(alternating, 0, least: 3, most: 3),
-    find(alternating, 0, least: 7),
-    find(alternating, 0, least: Int.max_value()),
+    find_within(alternating, 0, least_size: 3, most_size: 3),
+    find_within(alternating, 0, least_size: 7),
+    find_within(alternating, 0, least_size: Int.max_value()),
   )
   expect found.count() == 0 and found.iter().first() is none
   expect found.longest() is none and found.shortest() is none
@@ -49,29 +49,29 @@ test "limits may leave no match" {
 }
 
 test "a most that's as long as the list, or longer, changes nothing" {
-  found = find(alternating, 0, most: each(6, 7, Int.max_value()))
-  expect found.iter().list() == stretches.find(alternating, [0], amount => [amount]).iter().list()
+  found = find_within(alternating, 0, most_size: each(6, 7, Int.max_value()))
+  expect found.iter().list() == find(alternating, 0).iter().list()
   expect found.count() == 9 and found.longest() == span(0, 6)
 }
 
 test "a most that's near the list's size shuts out only the longer matches" {
   amounts: List<Int> = [4, 0, 0, 4]
-  tight = find(amounts, 4, most: 2)
+  tight = find_within(amounts, 4, most_size: 2)
   expect tight.count() == 4 and tight.longest() == span(0, 2)
-  loose = find(amounts, 4, most: each(3, 4, 5, Int.max_value()))
+  loose = find_within(amounts, 4, most_size: each(3, 4, 5, Int.max_value()))
   expect loose.count() == 6 and loose.longest() == span(0, 3)
 }
 
 test "a most of one suits a list of no items, or of one" {
-  empty = find([], 0, most: 1)
+  empty = find_within([], 0, most_size: 1)
   expect empty.count() == 0 and empty.longest() is none
-  single = find([0], 0, most: 1)
+  single = find_within([0], 0, most_size: 1)
   expect single.count() == 1 and single.longest() == span(0, 1)
 }
 
 test "items of zero count toward the size" {
   amounts: List<Int> = [0, 5, 0, 0, 5, 0]
-  found = find(amounts, 5, least: 2, most: 3)
+  found = find_within(amounts, 5, least_size: 2, most_size: 3)
   expect found.count() == 8
   expect found.iter().list() == [
     span(0, 2),
@@ -90,7 +90,7 @@ test "items of zero count toward the size" {
 
 test "limits apply with several quantities" {
   rows: List<List<Int>> = [[2, 1], [-2, 0], [0, -1], [4, 2], [-4, -2]]
-  found = stretches.find_within(rows, [0, 0], row => row, least_size: 3, most_size: 4)
+  found = find_rows_within(rows, [0, 0], least_size: 3, most_size: 4)
   expect found.iter().list() == [span(0, 3)]
 }
 
@@ -105,13 +105,16 @@ test "bad limits are refused before any item is mapped, even for an empty list" 
     BadLimits { least_size: Int.max_value(), most_size: Int.min_value() },
   )
   var seen = List<Int>()
-  expect stretches.find_within(amounts, [0], amount => {
-    seen.push(amount)
-    [amount]
-  }, given.least_size, given.most_size) fails BadLimits {
+  expect stretches.find_within(
+    amounts,
+    [0],
+    amount => {
+      seen.push(amount)
+      [amount]
+    },
     least_size: given.least_size,
     most_size: given.most_size,
-  }
+  ) fails BadLimits { least_size: given.least_size, most_size: given.most_size }
 
   expect seen.is_empty()
 }
@@ -130,13 +133,14 @@ test "the refusal says what was given" {
 test "the other refusals are as they are without limits, even if nothing could match" {
   rows: List<List<Int>> = [[1], [-1], [2, 2]]
   least = each(1, 9)
-  expect stretches.find_within(rows, [], row => row, least, least + 1) fails :no_quantities
-  expect stretches.find_within(rows, [0], row => row, least, least + 1) fails :wrong_amount_count(
-    WrongAmountCount { item: 2, expected: 1, found: 2 }
-  )
+  expect find_rows_within(rows, [], least_size: least, most_size: least + 1) fails :no_quantities
+  expect find_rows_within(
+    rows,
+    [0],
+    least_size: least,
+    most_size: least + 1,
+  ) fails :wrong_amount_count(WrongAmountCount { item: 2, expected: 1, found: 2 })
 }
-
-data Unreadable { item: Int }
 
 test "items are mapped once each, in order, until the caller's first failure" {
   var seen = List<Int>()

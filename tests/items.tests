@@ -22,7 +22,7 @@ fn expect_only_the_last_stays<T: Copy>(items: [T], amount_of: fn(T) -> Int) {
 
   outcome: Cancellation<T> = stretches.cancel(items, item => [amount_of(item)])
   expect outcome.removed == pair and outcome.remaining.map(amount_of) == [7]
-  expect stretches.cancel_within(items, item => [amount_of(item)], 2).removed == pair
+  expect stretches.cancel_within(items, item => [amount_of(item)], most_size: 2).removed == pair
 }
 
 const amounts: List<Int> = [5, -5, 7]

@@ -1,18 +1,11 @@
 // Every call on long lists whose answers are known. A test may only take so many steps, so a call
 // that went back over the list for each item would fail here, however fast the machine is.
 
-import stretches { Cancellation, Matches, Stretch }
+import stretches { Cancellation }
+import ./helpers { cancel, cancel_within, find, find_within, span }
 
 const size = 200_000
 const half = size / 2
-
-fn find(amounts: [Int], target: Int) -> Matches {
-  stretches.find(amounts, [target], amount => [amount])
-}
-
-fn cancel(amounts: [Int]) -> Cancellation<Int> { stretches.cancel(amounts, amount => [amount]) }
-
-fn span(start: Size, end: Size) -> Stretch { Stretch { start, end } }
 
 test "when every stretch matches" {
   zeros = List.filled(size, 0)
@@ -76,11 +69,7 @@ test "when it's the quantities that are many, and only the last one differs" {
 
 fn ending_in(last: Int) -> List<Int> { List.filled(size, 0) + [last] }
 
-fn find_within(amounts: [Int], least: Int? = none, most: Int? = none) -> Matches {
-  stretches.find_within(amounts, [0], amount => [amount], least, most)
-}
-
-// These three can't use the helper above, since it passes none for a limit that's left out.
+// These three can't use the helper, since it passes none for a limit that's left out.
 test "when the most size is left out of the call" {
   found = stretches.find_within(List.filled(size, 0), [0], amount => [amount], least_size: 2)
   expect found.count() == 19_999_900_000
@@ -101,7 +90,7 @@ test "when both limits are left out of the call" {
 
 test "when both limits shut out billions of matches" {
   zeros = List.filled(size, 0)
-  found = find_within(zeros, least: half, most: half + 1)
+  found = find_within(zeros, 0, least_size: half, most_size: half + 1)
   expect found.count() == 2 * half + 1 and found.iter().count() == 2 * half + 1
   expect found.longest() == span(0, half + 1) and found.shortest() == span(0, half)
   expect found.most_disjoint() == [span(0, half), span(half, size)]
@@ -110,14 +99,14 @@ test "when both limits shut out billions of matches" {
 test "when the limit shuts out all but the innermost of the nested matches" {
   amounts = List.filled(half, 1 << 62) + List.filled(half, -(1 << 62))
   innermost = span(half - 1, half + 1)
-  found = find_within(amounts, most: 3)
+  found = find_within(amounts, 0, most_size: 3)
   expect found.count() == 1 and found.iter().list() == [innermost] and found.longest() == innermost
-  expect stretches.cancel_within(amounts, amount => [amount], 3).removed == [innermost]
+  expect cancel_within(amounts, most_size: 3).removed == [innermost]
 }
 
 test "when every stretch that meets the target is too short or too long" {
   alternating = List.filled_by(size, at => if at % 2 == 0 { 1 } else { -1 })
-  found = find_within(alternating, least: half + 1, most: half + 1)
+  found = find_within(alternating, 0, least_size: half + 1, most_size: half + 1)
   expect found.count() == 0 and found.iter().first() is none
   expect found.longest() is none and found.shortest() is none
   expect found.most_disjoint().is_empty()

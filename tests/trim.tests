@@ -1,16 +1,6 @@
 // Trimming the blank items off the ends of a match.
 
-import stretches { Matches, Stretch }
-
-fn find(amounts: [Int], target: Int) -> Matches {
-  stretches.find(amounts, [target], amount => [amount])
-}
-
-fn find_within(amounts: [Int], target: Int, least: Int? = none, most: Int? = none) -> Matches {
-  stretches.find_within(amounts, [target], amount => [amount], least, most)
-}
-
-fn span(start: Size, end: Size) -> Stretch { Stretch { start, end } }
+import ./helpers { find, find_rows, find_within, span }
 
 test "the blanks at both ends go, and the matches stay as they were" {
   found = find([0, 0, 5, -5, 0, 9], 0)
@@ -27,7 +17,7 @@ test "blanks between other items stay in" {
 
 test "a blank is zero in every quantity" {
   rows: List<List<Int>> = [[0, 0], [0, 2], [5, 0], [-5, -2], [0, 0]]
-  found = stretches.find(rows, [0, 0], row => row)
+  found = find_rows(rows, [0, 0])
   expect found.longest() == span(0, 5)
   expect found.trim(span(0, 5)) == span(1, 4)
 }
@@ -40,11 +30,11 @@ test "items that only cancel each other aren't blank" {
 }
 
 test "a stretch that's outside the limits gives none, even if trimming would bring it within" {
-  found = find_within([0, 6, -6, 0, 0], 0, most: 4)
+  found = find_within([0, 6, -6, 0, 0], 0, most_size: 4)
   expect found.longest() == span(0, 4)
   expect found.trim(span(0, 4)) == span(1, 3)
   expect found.trim(span(0, 5)) is none
-  expect find_within([0, 6, -6, 0, 0], 0, least: 4).trim(span(0, 3)) is none
+  expect find_within([0, 6, -6, 0, 0], 0, least_size: 4).trim(span(0, 3)) is none
 }
 
 test "a stretch that misses the target, or runs past the end of the list, gives none" {
@@ -61,11 +51,11 @@ test "a match that's all blank keeps its first item" {
 
 test "trimming stops at the least size, and drops the blanks at the end first" {
   amounts: List<Int> = [0, 0, 5, -5, 0, 0]
-  expect find_within(amounts, 0, least: 2).trim(span(0, 6)) == span(2, 4)
-  expect find_within(amounts, 0, least: 3).trim(span(0, 6)) == span(1, 4)
-  expect find_within(amounts, 0, least: 3).trim(span(2, 6)) == span(2, 5)
-  expect find_within(amounts, 0, least: 5).trim(span(0, 6)) == span(0, 5)
-  expect find_within(amounts, 0, least: 6).trim(span(0, 6)) == span(0, 6)
-  expect find_within([0, 0, 5, -5, 0, 9], 0, least: 3).trim(span(0, 5)) == span(1, 4)
-  expect find_within([0, 0, 0, 0], 0, least: 2).trim(span(1, 4)) == span(1, 3)
+  expect find_within(amounts, 0, least_size: 2).trim(span(0, 6)) == span(2, 4)
+  expect find_within(amounts, 0, least_size: 3).trim(span(0, 6)) == span(1, 4)
+  expect find_within(amounts, 0, least_size: 3).trim(span(2, 6)) == span(2, 5)
+  expect find_within(amounts, 0, least_size: 5).trim(span(0, 6)) == span(0, 5)
+  expect find_within(amounts, 0, least_size: 6).trim(span(0, 6)) == span(0, 6)
+  expect find_within([0, 0, 5, -5, 0, 9], 0, least_size: 3).trim(span(0, 5)) == span(1, 4)
+  expect find_within([0, 0, 0, 0], 0, least_size: 2).trim(span(1, 4)) == span(1, 3)
 }
