@@ -1,4 +1,4 @@
-// Examples of canceling with a limit. cancel.tests compares it with the model.
+// Examples of canceling with a limit. cancel_model.tests compares it with the model.
 
 import stretches { BadLimits, Cancellation, WrongAmountCount }
 import ./helpers { Unreadable, cancel_rows_within, cancel_within, span }

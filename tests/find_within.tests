@@ -1,4 +1,4 @@
-// Examples of finding with limits. find.tests compares it with the model.
+// Examples of finding with limits. matches_model.tests compares it with the model.
 
 import stretches { BadLimits, WrongAmountCount }
 import ./helpers { Unreadable, find, find_rows_within, find_within, span }

@@ -1,4 +1,4 @@
-// Trimming the blank items off the ends of a match.
+// Examples of trimming a match. matches_model.tests compares it with the model.
 
 import ./helpers { find, find_rows, find_within, span }
 
