@@ -4,11 +4,12 @@
 // copying, which is too cheap for tests/long.tests to notice. So the limit can be generous.
 
 import stretches { Cancellation, Matches, Stretch }
-import tasks
+import ../tests/helpers { span }
+import ./checking { check }
 
 const size = 5_000_000
 const half = size / 2
-const limits = tasks.Limits { cpu: :total(60s) }
+const cpu = 60s
 
 type Item = Int where -1 <= it <= 1
 
@@ -23,8 +24,6 @@ data Answers {
   left_by_canceling: Int,
 }
 
-fn span(start: Size, end: Size) -> Stretch { Stretch { start, end } }
-
 fn amounts_of(item: Item) -> List<Int> { [item, -item, item * (1 << 62)] }
 
 fn answers_without_limits(items: [Item]) -> Answers {
@@ -34,7 +33,7 @@ fn answers_without_limits(items: [Item]) -> Answers {
 // A limit of the list's own size takes all the work of any other, and changes no answer.
 fn answers_with_limits(items: [Item]) -> Answers {
   found = stretches.find_within(items, [0, 0, 0], amounts_of, most_size: size)
-  answers(items, found, stretches.cancel_within(items, amounts_of, size))
+  answers(items, found, stretches.cancel_within(items, amounts_of, most_size: size))
 }
 
 fn answers(items: [Item], found: Matches, outcome: Cancellation<Item>) -> Answers {
@@ -61,16 +60,18 @@ fn answers(items: [Item], found: Matches, outcome: Cancellation<Item>) -> Answer
   }
 }
 
-fn check(name: Str, items: [Item], expected: Answers) {
-  Console.print(name)
-  actual = tasks.isolated(limits: limits, () => answers_without_limits(items))
-  if actual != expected { panic("expected {expected}, but got {actual}") }
-  limited = tasks.isolated(limits: limits, () => answers_with_limits(items))
-  if limited != expected { panic("with limits, expected {expected}, but got {limited}") }
+fn check_every_call(name: Str, items: [Item], expected: Answers) {
+  check(name, cpu, () => answers_without_limits(items).agree_with(expected))
+  check("{name}, with limits", cpu, () => answers_with_limits(items).agree_with(expected))
+}
+
+fn Answers.agree_with(self, expected: Answers) -> Bool {
+  if self != expected { Console.print("expected {expected}, but got {self}") }
+  self == expected
 }
 
 fn main() {
-  check("every stretch matches", List.filled(size, 0), Answers {
+  check_every_call("every stretch matches", List.filled(size, 0), Answers {
     count: size * (size + 1) / 2,
     longest: span(0, size),
     longest_trimmed: span(0, 1),
@@ -81,7 +82,7 @@ fn main() {
     left_by_canceling: 0,
   })
 
-  check("no running total repeats", List.filled(size, 1), Answers {
+  check_every_call("no running total repeats", List.filled(size, 1), Answers {
     count: 0,
     longest: none,
     longest_trimmed: none,
@@ -93,7 +94,7 @@ fn main() {
   })
 
   nested: List<Item> = List.filled_by(size, at => if at < half { 1 } else { -1 })
-  check("each match is nested in the next", nested, Answers {
+  check_every_call("each match is nested in the next", nested, Answers {
     count: half,
     longest: span(0, size),
     longest_trimmed: span(0, size),
@@ -104,7 +105,7 @@ fn main() {
     left_by_canceling: 0,
   })
 
-  check("every other item matches", List.filled_by(size, at => at % 2), Answers {
+  check_every_call("every other item matches", List.filled_by(size, at => at % 2), Answers {
     count: half,
     longest: span(0, 1),
     longest_trimmed: span(0, 1),
