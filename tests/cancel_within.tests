@@ -1,7 +1,7 @@
 // Examples of canceling with a limit. cancel_model.tests compares it with the model.
 
 import stretches { BadLimits, Cancellation, WrongAmountCount }
-import ./helpers { Unreadable, cancel_rows_within, cancel_within, span }
+import ./helpers { Unreadable, cancel_rows_within, cancel_within, extremes, span }
 
 test "a limit can change which of two stretches that overlap is removed" {
   expect cancel_within([5, -5, 1, 2, 2], most_size: each(4, Int.max_value()))
@@ -78,6 +78,16 @@ test "size counts items, however many quantities they have" {
     == Cancellation { removed: [span(0, 3), span(3, 5)], remaining: [] }
 }
 
+test "the limit applies where the running totals need more than 64 bits" {
+  expect cancel_within(extremes, most_size: 3) == Cancellation {
+    removed: [span(1, 3), span(4, 7)],
+    remaining: [Int.max_value(), -Int.max_value()],
+  }
+
+  expect cancel_within(extremes, most_size: 4)
+    == Cancellation { removed: [span(0, 4), span(4, 7)], remaining: [] }
+}
+
 test "a limit below 1 is refused before any item is mapped, even for an empty list" {
   amounts: List<Int> = each([1, -1], [])
   most_size = each(0, -1, Int.min_value())
@@ -88,6 +98,11 @@ test "a limit below 1 is refused before any item is mapped, even for an empty li
   }, most_size: most_size) fails BadLimits { least_size: none, most_size }
 
   expect seen.is_empty()
+}
+
+test "a bad limit is refused ahead of a first item with no amounts" {
+  expect cancel_rows_within([[], [1]], most_size: 0) fails BadLimits { .. }
+  expect cancel_rows_within([[], [1]], most_size: 1) fails :no_quantities
 }
 
 test "the refusal says what was given" {

@@ -16,6 +16,16 @@ test "a listing that has ended stays ended" {
   expect listing.next() is none
 }
 
+test "one listing disturbs neither another nor the count" {
+  found = find([3, -3, 3, 0], 3)
+  var first = found.iter(), second = found.iter()
+  expect first.next() == span(0, 1)
+  expect first.next() == span(2, 3)
+  expect second.next() == span(0, 1)
+  expect found.count() == 5
+  expect first.next() == span(0, 3)
+}
+
 test "a match far down the list is both counted and listed" {
   found = find(List.filled(2500, 100) + [7, 7], 7)
   expect found.count() == 2

@@ -1,7 +1,7 @@
 // Examples of finding with limits. matches_model.tests compares it with the model.
 
 import stretches { BadLimits, WrongAmountCount }
-import ./helpers { Unreadable, find, find_rows_within, find_within, span }
+import ./helpers { Unreadable, extremes, find, find_rows_within, find_within, span }
 
 const alternating: List<Int> = [1, -1, 1, -1, 1, -1]
 
@@ -92,6 +92,12 @@ test "limits apply with several quantities" {
   rows: List<List<Int>> = [[2, 1], [-2, 0], [0, -1], [4, 2], [-4, -2]]
   found = find_rows_within(rows, [0, 0], least_size: 3, most_size: 4)
   expect found.iter().list() == [span(0, 3)]
+}
+
+test "limits apply where the running totals need more than 64 bits" {
+  found = find_within(extremes, Int.min_value(), most_size: 3)
+  expect found.iter().list() == [span(4, 5), span(3, 6)]
+  expect found.longest() == span(3, 6)
 }
 
 test "bad limits are refused before any item is mapped, even for an empty list" {

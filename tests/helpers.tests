@@ -54,3 +54,8 @@ pub fn cancel_rows_within(rows: [List<Int>], most_size: Int) -> Cancellation<Lis
 // Failures of a caller's own `amounts_of`.
 pub data NotANumber {}
 pub data Unreadable { item: Int }
+
+const largest = Int.max_value()
+
+// Amounts whose running totals need more than 64 bits.
+pub const extremes: List<Int> = [largest, largest, -largest, -largest, -largest - 1, largest, 1]

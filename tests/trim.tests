@@ -1,6 +1,6 @@
 // Examples of trimming a match. matches_model.tests compares it with the model.
 
-import ./helpers { find, find_rows, find_within, span }
+import ./helpers { find, find_rows, find_rows_within, find_within, span }
 
 test "the blanks at both ends go, and the matches stay as they were" {
   found = find([0, 0, 5, -5, 0, 9], 0)
@@ -58,4 +58,37 @@ test "trimming stops at the least size, and drops the blanks at the end first" {
   expect find_within(amounts, 0, least_size: 6).trim(span(0, 6)) == span(0, 6)
   expect find_within([0, 0, 5, -5, 0, 9], 0, least_size: 3).trim(span(0, 5)) == span(1, 4)
   expect find_within([0, 0, 0, 0], 0, least_size: 2).trim(span(1, 4)) == span(1, 3)
+}
+
+test "trimming and every other call keep to both limits, with two quantities" {
+  rows: List<List<Int>> = [[2, 1], [0, 0], [1, 1], [3, 2], [0, 0], [-1, 0], [1, 0]]
+  found = find_rows_within(rows, [3, 2], least_size: 2, most_size: 3)
+  expect found.iter().list() == [span(0, 3), span(3, 5)] and found.count() == 2
+  expect found.longest() == span(0, 3) and found.shortest() == span(3, 5)
+  expect found.trim(span(3, 5)) == span(3, 5)
+  expect found.trim(span(3, 4)) is none
+}
+
+test "the longest within a most size can be trimmed, but a longer stretch can't" {
+  found = find_within([0, 0, 0, 7, 0, -7, 0, 0], 0, most_size: 4)
+  expect found.count() == 13 and found.longest() == span(2, 6)
+  expect found.trim(span(2, 6)) == span(3, 6)
+  expect found.trim(span(2, 7)) is none
+}
+
+test "a match for a negative target keeps a blank to have the least size" {
+  found = find_within([0, -4, 0, -3, 0, 0, -7, 0], -7, least_size: 2, most_size: 4)
+  expect found.iter().list() == [
+    span(1, 4),
+    span(0, 4),
+    span(1, 5),
+    span(5, 7),
+    span(4, 7),
+    span(6, 8),
+    span(5, 8),
+    span(4, 8),
+  ]
+  expect found.most_disjoint() == [span(1, 4), span(5, 7)]
+  expect found.trim(span(4, 8)) == span(5, 7)
+  expect found.trim(span(6, 8)) == span(6, 8)
 }
