@@ -114,10 +114,10 @@ pub spec fn covers(stretches: [Stretch], at: Int) -> Bool {
 }
 
 // `at` is the last position that just one of two choices removes, and that one is `first`.
-pub spec fn is_last_to_remove(first: [Stretch], second: [Stretch], at: Int, limit: Int) -> Bool {
+pub spec fn is_last_to_remove(first: [Stretch], second: [Stretch], at: Int, until: Int) -> Bool {
   covers(first, at)
     and not covers(second, at)
-    and every later in at + 1..limit { covers(first, later) == covers(second, later) }
+    and every later in at + 1..until { covers(first, later) == covers(second, later) }
 }
 
 // Where another choice would leave as few rows, the last row that they differ on stays.

@@ -3,46 +3,46 @@
 import ./limits { Limits }
 import ./stretch { cancels, is_farthest, is_match, starts_differ_by_nothing }
 
-// The number of matches that end at `end` and start before `limit`.
+// The number of matches that end at `end` and start before `until`.
 pub spec fn matches_at(
   rows: [List<Int>],
   target: [Int],
   limits: Limits,
   end: Int,
-  limit: Int,
+  until: Int,
 ) -> Int {
-  range_list(0, limit).count(start => is_match(rows, target, limits, start, end))
+  range_list(0, until).count(start => is_match(rows, target, limits, start, end))
 }
 
-// The number of matches that end before `limit`.
-pub spec fn matches_before(rows: [List<Int>], target: [Int], limits: Limits, limit: Int) -> Int {
-  range_list(0, limit).sum(end => matches_at(rows, target, limits, end, end))
+// The number of matches that end before `until`.
+pub spec fn matches_before(rows: [List<Int>], target: [Int], limits: Limits, until: Int) -> Int {
+  range_list(0, until).sum(end => matches_at(rows, target, limits, end, end))
 }
 
-// The number of stretches that cancel, end at `end` and start before `limit`.
-pub spec fn cancels_at(rows: [List<Int>], quantities: Int, end: Int, limit: Int) -> Int {
-  range_list(0, limit).count(start => cancels(rows, quantities, start, end))
+// The number of stretches that cancel, end at `end` and start before `until`.
+pub spec fn cancels_at(rows: [List<Int>], quantities: Int, end: Int, until: Int) -> Int {
+  range_list(0, until).count(start => cancels(rows, quantities, start, end))
 }
 
-// If `link` is the last start before `limit` that matches, those after it add nothing to the count.
+// If `link` is the last start before `until` that matches, those after it add nothing to the count.
 pub proof fn matches_by_link(
   rows: [List<Int>],
   target: [Int],
   limits: Limits,
   end: Int,
-  limit: Int,
+  until: Int,
   link: Size?,
 ) {
-  require 0 <= limit
-  require if link is some(start) { start < limit and is_match(rows, target, limits, start, end) }
-  require every start in 0..limit {
+  require 0 <= until
+  require if link is some(start) { start < until and is_match(rows, target, limits, start, end) }
+  require every start in 0..until {
     if is_match(rows, target, limits, start, end) { link is some(last) and start <= last }
   }
 
   claim if link is some(start) {
-    matches_at(rows, target, limits, end, limit) == matches_at(rows, target, limits, end, start + 1)
+    matches_at(rows, target, limits, end, until) == matches_at(rows, target, limits, end, start + 1)
   } else {
-    matches_at(rows, target, limits, end, limit) == 0
+    matches_at(rows, target, limits, end, until) == 0
   }
 }
 

@@ -233,12 +233,12 @@ spec fn end_of_first(stretches: [Stretch], count: Int) -> Int {
   if 0 < count <= stretches.size { stretches[count - 1].end } else { 0 }
 }
 
-// Of the matches that end before `limit`, none could follow the first few that were chosen and end
+// Of the matches that end before `until`, none could follow the first few that were chosen and end
 // sooner than the one that does.
-spec fn Matches.ends_earliest(self, chosen: [Stretch], limit: Int) -> Bool {
+spec fn Matches.ends_earliest(self, chosen: [Stretch], until: Int) -> Bool {
   every count in 0..chosen.size + 1 {
     every start: Int, end: Int {
-      if end_of_first(chosen, count) <= start and end < limit and @has(start, end) {
+      if end_of_first(chosen, count) <= start and end < until and @has(start, end) {
         count < chosen.size and chosen[count].end <= end
       }
     }

@@ -96,13 +96,13 @@ spec fn is_allowed_start(
     and limits.least <= end - start <= limits.most
 }
 
-// `found` is the group's last boundary before `limit`, or none if it has none there.
-spec fn is_last_in_group(found: Size?, groups: [Size], group: Int, limit: Int) -> Bool {
+// `found` is the group's last boundary before `until`, or none if it has none there.
+spec fn is_last_in_group(found: Size?, groups: [Size], group: Int, until: Int) -> Bool {
   (if found is some(last) {
-    last < limit and last < groups.size and groups[last] == group
+    last < until and last < groups.size and groups[last] == group
   })
     and every boundary, its_group in groups {
-      if boundary < limit and its_group == group { found is some(last) and boundary <= last }
+      if boundary < until and its_group == group { found is some(last) and boundary <= last }
     }
 }
 

@@ -1,7 +1,8 @@
 // What a stretch is, and the terms in which the package's claims are stated.
 //
 // A *row* is one item's amounts, with one amount for each quantity. A *boundary* is a position
-// between items: boundary 0 is before the first item, and boundary n is after the nth.
+// between items: boundary 0 is before the first item, and boundary n is after the nth. A *limit* is
+// always on a stretch's size. A position that a function stops short of is called `until`.
 
 import ./limits { Limits }
 
@@ -16,12 +17,12 @@ pub spec fn are_in_order(stretches: [Stretch]) -> Bool {
   every at in 1..stretches.size { stretches[at - 1].end <= stretches[at].start }
 }
 
-// The items before `limit` that are in the gaps between the stretches, or at either end.
-pub spec fn outside<T: Exact>(items: [T], stretches: [Stretch], limit: Int) -> [T] {
-  if not 0 <= limit <= items.size { return [] }
-  last = stretches.last() else return items[..limit]
-  if last.end > limit { return [] }
-  outside(items, stretches[..stretches.size - 1], last.start) + items[last.end..limit]
+// The items before `until` that are in the gaps between the stretches, or at either end.
+pub spec fn outside<T: Exact>(items: [T], stretches: [Stretch], until: Int) -> [T] {
+  if not 0 <= until <= items.size { return [] }
+  last = stretches.last() else return items[..until]
+  if last.end > until { return [] }
+  outside(items, stretches[..stretches.size - 1], last.start) + items[last.end..until]
 }
 
 // The exact sum of one quantity. Rows that lack it are refused before they get here.
@@ -79,11 +80,11 @@ pub proof fn starts_differ_by_nothing(rows: [List<Int>], target: [Int], start: I
 }
 
 // A cut goes by position alone, so it leaves the same ones of a list's items and of their rows.
-pub proof fn cuts_by_position<T: Exact>(items: [T], stretches: [Stretch], limit: Int) {
+pub proof fn cuts_by_position<T: Exact>(items: [T], stretches: [Stretch], until: Int) {
   decreases stretches.size
 
-  spec left = outside(items, stretches, limit)
-  spec positions = outside(range_list(0, items.size), stretches, limit)
+  spec left = outside(items, stretches, until)
+  spec positions = outside(range_list(0, items.size), stretches, until)
   claim left.size == positions.size
   claim every at, position in positions {
     0 <= position < items.size and identical(left[at], items[position])

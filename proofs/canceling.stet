@@ -93,14 +93,14 @@ proof fn no_choice_is_better(
   most: Int,
   fewest: [Size],
   other: [Stretch],
-  limit: Int,
+  until: Int,
 ) {
-  require is_complete(index, most, fewest), 0 <= limit < fewest.size
+  require is_complete(index, most, fewest), 0 <= until < fewest.size
   require all_cancel(index.rows, index.target.size, most, other)
-  require if other.last() is some(last) { last.end <= limit }
+  require if other.last() is some(last) { last.end <= until }
   decreases other.size
 
-  claim fewest[limit] <= outside(index.rows, other, limit).size
+  claim fewest[until] <= outside(index.rows, other, until).size
 
   if other.last() is some(last) {
     no_choice_is_better(index, most, fewest, other[..other.size - 1], last.start)
@@ -158,18 +158,18 @@ proof fn kept_rows_add_up(
   index: Index,
   most: Int,
   fewest: [Size],
-  limit: Size,
+  until: Size,
   start: Int,
   end: Int,
 ) {
-  require is_complete(index, most, fewest), 0 <= start <= end <= limit < fewest.size
-  decreases limit
+  require is_complete(index, most, fewest), 0 <= start <= end <= until < fewest.size
+  decreases until
 
-  claim overlaps(cuts(index, most, fewest, limit), start, end)
+  claim overlaps(cuts(index, most, fewest, until), start, end)
     or fewest[end] == fewest[start] + end - start
 
   if start < end {
-    spec before = cut_at(index, most, fewest, limit) else (limit - 1)
+    spec before = cut_at(index, most, fewest, until) else (until - 1)
     if start <= before {
       kept_rows_add_up(index, most, fewest, before, start, min(end, before))
     }
@@ -216,29 +216,29 @@ proof fn cuts_are_best(index: Index, most: Int, fewest: [Size]) {
   }
 }
 
-// Goes back from `limit` through both choices, which agree until `at`. A stretch is only removed if
+// Goes back from `until` through both choices, which agree until `at`. A stretch is only removed if
 // that's strictly better than keeping its last row, so the other choice falls behind there.
 proof fn keeping_is_worse(
   index: Index,
   most: Int,
   fewest: [Size],
   other: [Stretch],
-  limit: Size,
+  until: Size,
   at: Int,
 ) {
-  require is_complete(index, most, fewest), limit < fewest.size
+  require is_complete(index, most, fewest), until < fewest.size
   require all_cancel(index.rows, index.target.size, most, other)
-  require every one in other { one.end <= limit }
-  require is_last_to_remove(cuts(index, most, fewest, limit), other, at, limit)
-  decreases limit
+  require every one in other { one.end <= until }
+  require is_last_to_remove(cuts(index, most, fewest, until), other, at, until)
+  decreases until
 
-  claim fewest[limit] < outside(index.rows, other, limit).size
+  claim fewest[until] < outside(index.rows, other, until).size
 
-  cuts_cancel(index, most, fewest, limit)
-  prove 0 <= at < limit
-  if cut_at(index, most, fewest, limit) is some(start) {
+  cuts_cancel(index, most, fewest, until)
+  prove 0 <= at < until
+  if cut_at(index, most, fewest, until) is some(start) {
     cuts_cancel(index, most, fewest, start)
-    if other.last() is some(last) and last.end == limit {
+    if other.last() is some(last) and last.end == until {
       // The other choice ends with a stretch that's at least as long. Take ours off the end of it.
       spec rest = other[..other.size - 1]
       prove last.start <= start and at < start
@@ -252,20 +252,20 @@ proof fn keeping_is_worse(
       prove every row in 0..start { covers(shorter, row) == covers(other, row) }
       prove every row in 0..start {
         covers(cuts(index, most, fewest, start), row)
-          == covers(cuts(index, most, fewest, limit), row)
+          == covers(cuts(index, most, fewest, until), row)
       }
 
-      prove outside(index.rows, shorter, start).size == outside(index.rows, other, limit).size
+      prove outside(index.rows, shorter, start).size == outside(index.rows, other, until).size
       keeping_is_worse(index, most, fewest, shorter, start, at)
     } else {
-      no_choice_is_better(index, most, fewest, other, limit - 1)
+      no_choice_is_better(index, most, fewest, other, until - 1)
     }
   } else {
-    cuts_cancel(index, most, fewest, limit - 1)
-    prove not covers(cuts(index, most, fewest, limit), limit - 1)
-    prove not covers(other, limit - 1)
-    prove every one in other { one.end < limit }
-    keeping_is_worse(index, most, fewest, other, limit - 1, at)
+    cuts_cancel(index, most, fewest, until - 1)
+    prove not covers(cuts(index, most, fewest, until), until - 1)
+    prove not covers(other, until - 1)
+    prove every one in other { one.end < until }
+    keeping_is_worse(index, most, fewest, other, until - 1, at)
   }
 }
 
