@@ -10,50 +10,74 @@ import ./counting { cancels_at }
 import ./limits { Limits, no_limits }
 import ./narrowing
 import ./stretch {
-  Stretch, cancels, is_blank_row, is_farthest, is_match, reaches, starts_differ_by_nothing, total,
+  Stretch, cancels, is_blank_row, is_farthest, is_match, reaches, starts_differ_by_nothing,
 }
 
-// Why a list or a target was refused. `item` is a position in the list.
-pub type Problem = no_quantities | wrong_amount_count(WrongAmountCount)
-pub data WrongAmountCount { item: Size, expected: Size, found: Size }
-
-pub Problem is Shown {
-  fn text(self) -> Text {
-    match self {
-      :no_quantities => "there has to be at least one quantity"
-      :wrong_amount_count(wrong) => "item {wrong.item} has {wrong.found.with_noun("amount", "amounts")}, and not {wrong.expected}"
-    }
-  }
-}
-
-// Both lists have an entry for each boundary.
+// Each of the two lists of links has an entry for every boundary.
 pub type Index {
+  // Where the shortest match that ends at the boundary starts, or none if no match ends there.
   pub readonly nearest_start: List<Size?>,
+
+  // The last earlier boundary that has the same running totals, or none if there isn't one.
   pub readonly previous_equal: List<Size?>,
+
+  // What a match adds up to, with a number for each quantity.
   pub readonly target: List<Int>,
+
+  // The sizes that a match may have.
   pub readonly limits: Limits,
+
+  // Each item's amounts. Only claims can read them, so they take no memory.
   pub readonly rows: ProofOnly<List<List<Int>>>,
 }
   claim @nearest_start.size == @rows.size + 1 and @previous_equal.size == @rows.size + 1
   claim every row in @rows { row.size == @target.size }
-  claim every end, link in @nearest_start {
-    if link is some(start) { is_match(@rows, @target, @limits, start, end) }
-  }
-  claim every end, link in @nearest_start {
-    every start in 0..end {
-      if is_match(@rows, @target, @limits, start, end) {
-        link is some(nearest) and start <= nearest
+  claim are_nearest_starts(@nearest_start, @rows, @target, @limits)
+  claim are_previous_equals(@previous_equal, @rows, @target.size)
+
+// Each link is to the last start that makes a match, and is only none if no start does.
+pub spec fn are_nearest_starts(
+  links: [Size?],
+  rows: [List<Int>],
+  target: [Int],
+  limits: Limits,
+) -> Bool {
+  (every end, link in links {
+    if link is some(start) { is_match(rows, target, limits, start, end) }
+  })
+    and every end, link in links {
+      every start in 0..end {
+        if is_match(rows, target, limits, start, end) { link is some(nearest) and start <= nearest }
       }
     }
-  }
-  claim every end, link in @previous_equal {
-    if link is some(start) { cancels(@rows, @target.size, start, end) }
-  }
-  claim every end, link in @previous_equal {
-    every start in 0..end {
-      if cancels(@rows, @target.size, start, end) { link is some(nearest) and start <= nearest }
+}
+
+// Each link is to the last start from which the rows cancel, and is only none if they never do.
+pub spec fn are_previous_equals(links: [Size?], rows: [List<Int>], quantities: Int) -> Bool {
+  (every end, link in links {
+    if link is some(start) { cancels(rows, quantities, start, end) }
+  })
+    and every end, link in links {
+      every start in 0..end {
+        if cancels(rows, quantities, start, end) { link is some(nearest) and start <= nearest }
+      }
     }
-  }
+}
+
+// An index with no limits.
+pub fn Index.new(
+  take nearest_start: List<Size?>,
+  take previous_equal: List<Size?>,
+  take target: List<Int>,
+  take rows: ProofOnly<List<List<Int>>>,
+) -> Index {
+  proved require nearest_start.size == rows.size + 1 and previous_equal.size == rows.size + 1
+  proved require every row in rows { row.size == target.size }
+  proved require are_nearest_starts(nearest_start, rows, target, no_limits)
+  proved require are_previous_equals(previous_equal, rows, target.size)
+
+  Index { nearest_start, previous_equal, target, limits: no_limits, rows }
+}
 
 // The same index, for just the matches that are within the limits.
 pub fn Index.within(take self, limits: Limits) -> Index {
@@ -176,129 +200,4 @@ pub fn Index.first_equal_boundaries(self) -> List<Size> {
 pub spec fn is_first_equal(rows: [List<Int>], quantities: Int, first: Int, boundary: Int) -> Bool {
   (first == boundary or cancels(rows, quantities, first, boundary))
     and every start in 0..first { not cancels(rows, quantities, start, boundary) }
-}
-
-// Builds an Index one row at a time, so that the rows never have to be stored.
-//
-// Running totals are i128s, which no list of Ints can overflow.
-pub type Builder {
-  pub readonly target: List<Int>,
-  totals: List<i128>,
-  latest_boundary: Map<List<i128>, Size>,
-  nearest_start: List<Size?>,
-  previous_equal: List<Size?>,
-  pub readonly rows: ProofOnly<List<List<Int>>>,
-  history: ProofOnly<List<List<i128>>>,
-}
-  claim @history.size == @rows.size + 1 and @totals == @history[@rows.size]
-  claim @nearest_start.size == @history.size and @previous_equal.size == @history.size
-  claim every row in @rows { row.size == @target.size }
-  claim is_history(@history, @rows, @target.size)
-  claim every sum in @totals {
-    @rows.size * Int.min_value() <= sum <= @rows.size * Int.max_value()
-  }
-  claim has_latest_boundaries(@latest_boundary, @history)
-  claim every end, link in @nearest_start { is_nearest_start(link, @history, @target, end) }
-  claim every end, link in @previous_equal { is_previous_equal(link, @history, end) }
-
-pub fn Builder.new(target: [Int]) -> Builder fails Problem {
-  claim fails == target.is_empty()
-  claim if succeeds { result.target == target and result.rows.is_empty() }
-
-  if target.is_empty() { fail :no_quantities }
-  totals = List.filled(target.size, i128(0))
-  var latest_boundary = Map<List<i128>, Size>()
-  latest_boundary[totals] = 0
-  Builder {
-    target,
-    totals,
-    latest_boundary,
-    nearest_start: [none],
-    previous_equal: [none],
-    rows: proof_only([]),
-    history: proof_only([totals]),
-  }
-}
-
-pub fn Builder.add(edit self, row: List<Int>) fails Problem {
-  claim fails == (row.size != old @target.size)
-  claim if fails {
-    fails :wrong_amount_count(wrong)
-      and wrong.item == (old @rows).size
-      and wrong.expected == @target.size
-      and wrong.found == row.size
-  }
-
-  claim @target == old @target
-  claim if succeeds { @rows == old @rows + [row] }
-
-  boundary = @nearest_start.size
-  if row.size != @target.size {
-    fail :wrong_amount_count(WrongAmountCount {
-      item: boundary - 1,
-      expected: @target.size,
-      found: row.size,
-    })
-  }
-
-  totals = List.filled_by(row.size, quantity => @totals[quantity] + row[quantity])
-  wanted = List.filled_by(row.size, quantity => totals[quantity] - @target[quantity])
-
-  // The lookup comes before this boundary is entered, or an empty stretch would reach zero.
-  @nearest_start.push(@latest_boundary.get(wanted))
-  @previous_equal.push(@latest_boundary.put(totals, boundary))
-  @rows = proof_only(@rows + [row])
-  @history = proof_only(@history + [totals])
-  @totals = totals
-}
-
-pub fn Builder.finish(take self) -> Index {
-  claim result.rows == old @rows and result.target == old @target and result.limits == no_limits
-
-  Index {
-    nearest_start: @nearest_start,
-    previous_equal: @previous_equal,
-    target: @target,
-    limits: no_limits,
-    rows: @rows,
-  }
-}
-
-// `history` has the running totals at each boundary.
-spec fn is_history(history: [List<i128>], rows: [List<Int>], quantities: Int) -> Bool {
-  history.size == rows.size + 1 and every boundary, totals in history {
-    totals.size == quantities
-      and every quantity in 0..quantities { totals[quantity] == total(rows[..boundary], quantity) }
-  }
-}
-
-spec fn has_latest_boundaries(latest: Map<List<i128>, Size>, history: [List<i128>]) -> Bool {
-  (every totals, boundary in latest { boundary < history.size and history[boundary] == totals })
-    and every boundary, totals in history {
-      latest.get(totals) is some(found) and boundary <= found
-    }
-}
-
-spec fn differs_by(before: [i128], after: [i128], target: [Int]) -> Bool {
-  before.size == target.size
-    and after.size == target.size
-    and every quantity in 0..target.size { after[quantity] - before[quantity] == target[quantity] }
-}
-
-spec fn is_nearest_start(link: Size?, history: [List<i128>], target: [Int], end: Int) -> Bool {
-  0 <= end < history.size
-    and (if link is some(start) {
-      start < end and differs_by(history[start], history[end], target)
-    })
-    and every start in 0..end {
-      if differs_by(history[start], history[end], target) { link is some(found) and start <= found }
-    }
-}
-
-spec fn is_previous_equal(link: Size?, history: [List<i128>], end: Int) -> Bool {
-  0 <= end < history.size
-    and (if link is some(start) { start < end and history[start] == history[end] })
-    and every start in 0..end {
-      if history[start] == history[end] { link is some(found) and start <= found }
-    }
 }

@@ -5,18 +5,20 @@ pub module
 
 must only panic explicitly
 
+import ./building { Builder }
 import ./canceling { is_best_cancellation, keeps_later_rows, none_could_be_split }
-import ./index
+import ./index { Index }
 import ./limits { Limits, are_allowed, is_within }
 import ./listing
 import ./matches
+import ./problem
 import ./stretch { is_blank_row, outside, reaches }
 
 pub type Stretch = stretch.Stretch
 pub type Matches = matches.Matches
 pub type Listing = listing.Listing
-pub type Problem = index.Problem
-pub type WrongAmountCount = index.WrongAmountCount
+pub type Problem = problem.Problem
+pub type WrongAmountCount = problem.WrongAmountCount
 
 // This isn't a case of `Problem`, so that a caller who gives no limits never has to handle it.
 pub type BadLimits = limits.BadLimits
@@ -94,9 +96,9 @@ pub fn find_within<T, E>(
   Matches.of(index_of(items, target, amounts_of).within(allowed))
 }
 
-fn index_of<T, E>(items: [T], target: [Int], amounts_of: fn(T) -> List<Int> fails E) -> index.Index
+fn index_of<T, E>(items: [T], target: [Int], amounts_of: fn(T) -> List<Int> fails E) -> Index
     fails Problem | E {
-  var builder = index.Builder.new(target)
+  var builder = Builder.new(target)
   for at, item in items {
     invariant builder.target == target and builder.rows == items[..at].map(amounts_of)
 
@@ -240,7 +242,7 @@ fn cancel_up_to<T: Copy, E>(
 ) -> Cancellation<T> fails Problem | E {
   first = items.first() else return Cancellation { removed: [], remaining: [] }
   first_row = amounts_of(first)
-  var builder = index.Builder.new(List.filled(first_row.size, 0))
+  var builder = Builder.new(List.filled(first_row.size, 0))
   builder.add(first_row)
   for at in 1..items.size {
     invariant builder.target.size == first_row.size and builder.rows == items[..at].map(amounts_of)
