@@ -6,7 +6,7 @@
 // visits every start that matches. With limits, the first link skips the starts that are too near,
 // and the walk ends at one that's too far.
 
-import ./counting { cancels_at }
+import ./grouping
 import ./limits { Limits, no_limits }
 import ./narrowing
 import ./stretch {
@@ -79,14 +79,11 @@ pub fn Index.new(
   Index { nearest_start, previous_equal, target, limits: no_limits, rows }
 }
 
-// The same index, for just the matches that are within the limits.
-pub fn Index.within(take self, limits: Limits) -> Index {
-  proved require @limits == no_limits
-  claim result.rows == old @rows and result.target == old @target and result.limits == limits
+// The same index with other limits, and the links that go with those.
+pub fn Index.with_limits(take self, limits: Limits, take nearest_start: List<Size?>) -> Index {
+  proved require nearest_start.size == @rows.size + 1
+  proved require are_nearest_starts(nearest_start, @rows, @target, limits)
 
-  groups = @first_equal_boundaries()
-  proof starts_share_a_group(self, groups)
-  nearest_start = narrowing.nearest_starts(@nearest_start, groups, limits)
   Index { ..self, nearest_start, limits }
 }
 
@@ -102,39 +99,9 @@ pub fn Index.farthest_starts(self) -> List<Size?> {
   }
 
   if @limits.most >= @nearest_start.size { return [] }
-  groups = @first_equal_boundaries()
-  proof starts_share_a_group(self, groups)
+  groups = grouping.groups_of(self)
+  proof grouping.starts_share_a_group(self, groups)
   narrowing.farthest_starts(@nearest_start, groups, @limits.most)
-}
-
-// The starts that reach the target at an end are just those in the same group as its link.
-proof fn starts_share_a_group(index: Index, groups: [Size]) {
-  require groups.size == index.rows.size + 1
-  require every boundary, first in groups {
-    is_first_equal(index.rows, index.target.size, first, boundary)
-  }
-
-  claim narrowing.are_grouped(index.nearest_start, groups)
-  claim every end, link in index.nearest_start {
-    every start in 0..end {
-      if link is some(member) {
-        reaches(index.rows, index.target, start, end) == (groups[start] == groups[member])
-      }
-    }
-  } by {
-    if link is some(member) {
-      groups_cancel(index.rows, index.target.size, groups, min(start, member), max(start, member))
-    }
-  }
-}
-
-// Two boundaries are in the same group exactly when the rows between them cancel.
-proof fn groups_cancel(rows: [List<Int>], quantities: Int, groups: [Size], start: Int, end: Int) {
-  require 0 <= start <= end <= rows.size and groups.size == rows.size + 1
-  require is_first_equal(rows, quantities, groups[start], start)
-  require is_first_equal(rows, quantities, groups[end], end)
-
-  claim (groups[start] == groups[end]) == (start == end or cancels(rows, quantities, start, end))
 }
 
 // Whether the stretch is a match. It only follows the links that are inside it.
@@ -165,39 +132,4 @@ pub fn Index.is_blank(self, item: Size) -> Bool {
   claim result == is_blank_row(@rows, item)
 
   @previous_equal[item + 1] == item
-}
-
-// For each boundary, the number of earlier ones that have the same running totals.
-pub fn Index.earlier_equal_counts(self) -> List<Size> {
-  claim result.size == @previous_equal.size
-  claim every end, count in result { count == cancels_at(@rows, @target.size, end, end) }
-
-  var counts = List<Size>()
-  for boundary, link in @previous_equal {
-    proof counting.cancels_by_link(@rows, @target.size, boundary, link)
-    counts.push(if link is some(previous) { counts[previous] + 1 } else { 0 })
-  }
-
-  counts
-}
-
-// For each boundary, the first one that has the same running totals, which may be itself.
-pub fn Index.first_equal_boundaries(self) -> List<Size> {
-  claim result.size == @previous_equal.size
-  claim every boundary, first in result { is_first_equal(@rows, @target.size, first, boundary) }
-
-  var firsts = List<Size>()
-  for boundary, link in @previous_equal {
-    invariant firsts.size == boundary
-    invariant every earlier, first in firsts { is_first_equal(@rows, @target.size, first, earlier) }
-
-    firsts.push(if link is some(previous) { firsts[previous] } else { boundary })
-  }
-
-  firsts
-}
-
-pub spec fn is_first_equal(rows: [List<Int>], quantities: Int, first: Int, boundary: Int) -> Bool {
-  (first == boundary or cancels(rows, quantities, first, boundary))
-    and every start in 0..first { not cancels(rows, quantities, start, boundary) }
 }

@@ -1,6 +1,7 @@
 // Answers questions about the stretches that reach a target, and are within any limits.
 
 import ./counting { matches_before }
+import ./grouping
 import ./index { Index }
 import ./listing { Listing }
 import ./stretch { Stretch, are_in_order, is_blank_row, is_match }
@@ -31,7 +32,7 @@ pub fn Matches.count(self) -> Int {
   claim before count_is_too_large() { @index.rows.size >= 1 << 32 }
   claim terminates
 
-  repeats = @index.earlier_equal_counts()
+  ranks = grouping.ranks_of(@index)
   farthest = @index.farthest_starts()
   var count = 0
   for end, link in @index.nearest_start {
@@ -47,8 +48,8 @@ pub fn Matches.count(self) -> Int {
       start,
       @farthest_start(farthest, end),
     )
-    too_long = if @farthest_start(farthest, end) is some(first) { repeats[first] } else { 0 }
-    count = count.checked_add(repeats[start] + 1 - too_long) else count_is_too_large()
+    too_long = if @farthest_start(farthest, end) is some(first) { ranks[first] } else { 0 }
+    count = count.checked_add(ranks[start] + 1 - too_long) else count_is_too_large()
   }
 
   count
@@ -108,7 +109,7 @@ pub fn Matches.longest(self) -> Stretch? {
   claim never panics
   claim terminates
 
-  firsts = @index.first_equal_boundaries()
+  firsts = grouping.groups_of(@index)
   farthest = @index.farthest_starts()
   var best: Stretch? = none
   for end, link in @index.nearest_start {

@@ -1,14 +1,27 @@
 // Finds where the matches that end at each boundary start, if they can't be too short or too long.
 //
-// Boundaries that have the same running totals form a *group*, which is named by the first of them.
-// All the starts that reach the target at one end are in one group, so a link to any of them says
-// which. Each function here sweeps the boundaries once, and keeps the last that it met in each
-// group. So neither ever steps over the starts that a limit shuts out.
+// Each sweep goes over the boundaries once, and keeps the last that it met in each group, as
+// grouping.stet defines those. So neither ever steps over the starts that a limit shuts out.
 
-import ./limits { Limits }
+import ./grouping { are_grouped }
+import ./index { Index }
+import ./limits { Limits, no_limits }
+
+// The same index, for just the matches that are within the limits.
+pub fn within(take index: Index, limits: Limits) -> Index {
+  proved require index.limits == no_limits
+  claim result.rows == old index.rows
+    and result.target == old index.target
+    and result.limits == limits
+
+  groups = grouping.groups_of(index)
+  proof grouping.starts_share_a_group(index, groups)
+  nearest_start = nearest_starts(index.nearest_start, groups, limits)
+  index.with_limits(limits, nearest_start)
+}
 
 // For each end, the nearest start in its link's group that's within the limits, if there is one.
-pub fn nearest_starts(links: [Size?], groups: [Size], limits: Limits) -> List<Size?> {
+fn nearest_starts(links: [Size?], groups: [Size], limits: Limits) -> List<Size?> {
   proved require are_grouped(links, groups)
   claim result.size == links.size
   claim every end, found in result { is_nearest(found, links[end], groups, limits, end) }
@@ -57,23 +70,8 @@ pub fn farthest_starts(links: [Size?], groups: [Size], most: Int) -> List<Size?>
   farthest
 }
 
-// Each link is to a boundary, and each boundary has a group.
-pub spec fn are_grouped(links: [Size?], groups: [Size]) -> Bool {
-  links.size == groups.size
-    and (every group in groups { group < groups.size })
-    and every link in links {
-      if link is some(member) { member < groups.size }
-    }
-}
-
 // `found` is the last start that's in the link's group and within the limits, or none if none is.
-pub spec fn is_nearest(
-  found: Size?,
-  link: Size?,
-  groups: [Size],
-  limits: Limits,
-  end: Int,
-) -> Bool {
+spec fn is_nearest(found: Size?, link: Size?, groups: [Size], limits: Limits, end: Int) -> Bool {
   (if found is some(start) { is_allowed_start(start, link, groups, limits, end) })
     and every start in 0..end {
       if is_allowed_start(start, link, groups, limits, end) {

@@ -11,6 +11,7 @@ import ./index { Index }
 import ./limits { Limits, are_allowed, is_within }
 import ./listing
 import ./matches
+import ./narrowing
 import ./problem
 import ./stretch { is_blank_row, outside, reaches }
 
@@ -93,7 +94,7 @@ pub fn find_within<T, E>(
   }
 
   allowed = Limits.new(least_size, most_size)
-  Matches.of(index_of(items, target, amounts_of).within(allowed))
+  Matches.of(narrowing.within(index_of(items, target, amounts_of), allowed))
 }
 
 fn index_of<T, E>(items: [T], target: [Int], amounts_of: fn(T) -> List<Int> fails E) -> Index
