@@ -1,5 +1,6 @@
 // What it means to count matches, and why following links counts them. This is all proof code.
 
+import ./index { Index }
 import ./limits { Limits }
 import ./stretch { cancels, is_farthest, is_match, starts_differ_by_nothing }
 
@@ -46,16 +47,27 @@ pub proof fn matches_by_link(
   }
 }
 
+// The same, for the Index's own link at `end`.
+pub proof fn matches_by_nearest(index: Index, end: Int) {
+  require 0 <= end < index.nearest_start.size
+
+  claim matches_at(index.rows, index.target, index.limits, end, end)
+    == if index.nearest_start[end] is some(nearest) {
+      matches_at(index.rows, index.target, index.limits, end, nearest + 1)
+    } else {
+      0
+    }
+
+  matches_by_link(index.rows, index.target, index.limits, end, end, index.nearest_start[end])
+}
+
 // The matches at `end` that start before `nearest` are one for each stretch that cancels and ends
-// at `nearest`, less those that reach back past `farthest`. That's none if nothing is too long.
-pub proof fn matches_between(
-  rows: [List<Int>],
-  target: [Int],
-  limits: Limits,
-  end: Int,
-  nearest: Int,
-  farthest: Size?,
-) {
+// at `nearest`, less those that reach back past `farthest`. That needn't be given at an early end.
+pub proof fn matches_between(index: Index, end: Int, nearest: Int, farthest: Size?) {
+  spec rows = index.rows
+  spec target = index.target
+  spec limits = index.limits
+
   require is_match(rows, target, limits, nearest, end)
   require if farthest is some(first) {
     is_farthest(rows, target, limits, first, end)

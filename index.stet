@@ -6,12 +6,9 @@
 // visits every start that matches. With limits, the first link skips the starts that are too near,
 // and the walk ends at one that's too far.
 
-import ./grouping
 import ./limits { Limits, no_limits }
 import ./narrowing
-import ./stretch {
-  Stretch, cancels, is_blank_row, is_farthest, is_match, reaches, starts_differ_by_nothing,
-}
+import ./stretch { Stretch, cancels, is_blank_row, is_match, reaches, starts_differ_by_nothing }
 
 // Each of the two lists of links has an entry for every boundary.
 pub type Index {
@@ -85,23 +82,6 @@ pub fn Index.with_limits(take self, limits: Limits, take nearest_start: List<Siz
   proved require are_nearest_starts(nearest_start, @rows, @target, limits)
 
   Index { ..self, nearest_start, limits }
-}
-
-// Item i is where the longest match that ends at `i + @limits.most` starts, if any match ends
-// there. It's empty for a list that's shorter than the limit, so it costs nothing without one.
-pub fn Index.farthest_starts(self) -> List<Size?> {
-  claim result.size == max(@nearest_start.size - @limits.most, 0)
-  claim every at, farthest in result {
-    end = at + @limits.most
-    if @nearest_start[end] is not none {
-      farthest is some(start) and is_farthest(@rows, @target, @limits, start, end)
-    }
-  }
-
-  if @limits.most >= @nearest_start.size { return [] }
-  groups = grouping.groups_of(self)
-  proof grouping.starts_share_a_group(self, groups)
-  narrowing.farthest_starts(@nearest_start, groups, @limits.most)
 }
 
 // Whether the stretch is a match. It only follows the links that are inside it.

@@ -1,6 +1,7 @@
 // Answers questions about the stretches that reach a target, and are within any limits.
 
 import ./counting { matches_before }
+import ./farthest { FarthestStarts }
 import ./grouping
 import ./index { Index }
 import ./listing { Listing }
@@ -32,24 +33,35 @@ pub fn Matches.count(self) -> Int {
   claim before count_is_too_large() { @index.rows.size >= 1 << 32 }
   claim terminates
 
+  // The matches at an end start at each boundary of one group, from the farthest start to the
+  // nearest. So the ranks of those two say how many there are.
   ranks = grouping.ranks_of(@index)
-  farthest = @index.farthest_starts()
+  boundaries = @index.nearest_start.size
+  first_late = farthest.first_late_end(@index)
   var count = 0
-  for end, link in @index.nearest_start {
+
+  // At an early end, the farthest start has rank 0, so it isn't worth the time to find it.
+  for end in 0..first_late {
+    invariant count == matches_before(@index.rows, @index.target, @index.limits, end)
     invariant 0 <= 2 * count <= end * (end - 1)
 
-    proof counting.matches_by_link(@index.rows, @index.target, @index.limits, end, end, link)
-    start = link else continue
-    proof counting.matches_between(
-      @index.rows,
-      @index.target,
-      @index.limits,
-      end,
-      start,
-      @farthest_start(farthest, end),
-    )
-    too_long = if @farthest_start(farthest, end) is some(first) { ranks[first] } else { 0 }
-    count = count.checked_add(ranks[start] + 1 - too_long) else count_is_too_large()
+    proof counting.matches_by_nearest(@index, end)
+    nearest = @index.nearest_start[end] else continue
+    proof counting.matches_between(@index, end, nearest, none)
+    count = count.checked_add(ranks[nearest] + 1) else count_is_too_large()
+  }
+
+  if first_late == boundaries { return count }
+  starts = FarthestStarts.of(@index)
+  for end in first_late..boundaries {
+    invariant count == matches_before(@index.rows, @index.target, @index.limits, end)
+    invariant 0 <= 2 * count <= end * (end - 1)
+
+    proof counting.matches_by_nearest(@index, end)
+    nearest = @index.nearest_start[end] else continue
+    first = starts.at(end, nearest)
+    proof counting.matches_between(@index, end, nearest, first)
+    count = count.checked_add(ranks[nearest] + 1 - ranks[first]) else count_is_too_large()
   }
 
   count
@@ -109,8 +121,7 @@ pub fn Matches.longest(self) -> Stretch? {
   claim never panics
   claim terminates
 
-  firsts = grouping.groups_of(@index)
-  farthest = @index.farthest_starts()
+  starts = FarthestStarts.of(@index)
   var best: Stretch? = none
   for end, link in @index.nearest_start {
     invariant if best is some(known) { @has(known.start, known.end) and known.end < end }
@@ -121,20 +132,12 @@ pub fn Matches.longest(self) -> Stretch? {
     }
 
     nearest = link else continue
-    start = @farthest_start(farthest, end) else firsts[nearest]
+    start = starts.at(end, nearest)
     if best is some(known) and known.size() >= end - start { continue }
     best = Stretch { start, end }
   }
 
   best
-}
-
-// Where the longest match at `end` starts, or none if the limit can't shut any out there.
-fn Matches.farthest_start(self, farthest: [Size?], end: Size) -> Size? {
-  // `stet prove` can do without this, but a user's `stet add` needs it to prove the index.
-  proved require end - @index.limits.most < farthest.size
-
-  if end < @index.limits.most { none } else { farthest[end - @index.limits.most] }
 }
 
 // As many matches as can be chosen with no item in two of them, from first to last. Each ends as

@@ -1,7 +1,7 @@
-// Finds where the matches that end at each boundary start, if they can't be too short or too long.
+// Narrows an Index to the matches that are within limits.
 //
-// Each sweep goes over the boundaries once, and keeps the last that it met in each group, as
-// grouping.stet defines those. So neither ever steps over the starts that a limit shuts out.
+// It sweeps the boundaries once, and keeps the last that it met in each group (see grouping.stet).
+// So it never steps over the starts that a limit shuts out.
 
 import ./grouping { are_grouped }
 import ./index { Index }
@@ -47,29 +47,6 @@ fn nearest_starts(links: [Size?], groups: [Size], limits: Limits) -> List<Size?>
   nearest
 }
 
-// Item i is for the end at `i + most`. If that has a link, it's the first start from i on that's in
-// the link's group. Earlier ends are left out, since no start is too far from them.
-pub fn farthest_starts(links: [Size?], groups: [Size], most: Int) -> List<Size?> {
-  proved require are_grouped(links, groups) and 0 <= most <= links.size
-  claim result.size == links.size - most
-  claim every from, found in result {
-    if links[from + most] is some(member) { is_first_in_group(found, groups, groups[member], from) }
-  }
-
-  var earliest = List<Size?>.filled(groups.size, none)
-  var farthest = List<Size?>.filled(links.size - most, none)
-  for start in reverse 0..groups.size {
-    invariant every group, found in earliest { is_first_in_group(found, groups, group, start) }
-
-    earliest[groups[start]] = start
-    if start < farthest.size and links[start + most] is some(member) {
-      farthest[start] = earliest[groups[member]]
-    }
-  }
-
-  farthest
-}
-
 // `found` is the last start that's in the link's group and within the limits, or none if none is.
 spec fn is_nearest(found: Size?, link: Size?, groups: [Size], limits: Limits, end: Int) -> Bool {
   (if found is some(start) { is_allowed_start(start, link, groups, limits, end) })
@@ -101,13 +78,5 @@ spec fn is_last_in_group(found: Size?, groups: [Size], group: Int, until: Int) -
   })
     and every boundary, its_group in groups {
       if boundary < until and its_group == group { found is some(last) and boundary <= last }
-    }
-}
-
-// `found` is the group's first boundary from `from` on, or none if it has none there.
-pub spec fn is_first_in_group(found: Size?, groups: [Size], group: Int, from: Int) -> Bool {
-  (if found is some(first) { from <= first < groups.size and groups[first] == group })
-    and every boundary, its_group in groups {
-      if boundary >= from and its_group == group { found is some(first) and first <= boundary }
     }
 }
