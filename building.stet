@@ -77,6 +77,16 @@ pub fn Builder.add(edit self, row: List<Int>) fails Problem {
   @totals = totals
 }
 
+// Adds a row for each item, from first to last, and stops at the first failure.
+pub fn Builder.add_items<T, E>(edit self, items: [T], amounts_of: fn(T) -> List<Int> fails E)
+    fails Problem | E {
+  for at, item in items {
+    invariant @target == old @target and @rows == old @rows + items[..at].map(amounts_of)
+
+    @add(amounts_of(item))
+  }
+}
+
 pub fn Builder.finish(take self) -> Index {
   claim result.rows == old @rows and result.target == old @target and result.limits == no_limits
 

@@ -1,4 +1,7 @@
 // Limits on the number of items in a stretch.
+//
+// A limit that wasn't given is none in a call, in a refusal and in the claims about those. The code
+// takes it from `no_limits`, so that it needs no case for one that's missing.
 
 // Both are inclusive.
 pub data Limits { least: Int, most: Int } where 1 <= least <= most
@@ -21,8 +24,8 @@ pub BadLimits is Shown {
 }
 
 pub fn Limits.new(least_size: Int?, most_size: Int?) -> Limits fails BadLimits {
-  least = least_size else 1
-  most = most_size else Int.max_value()
+  least = least_size else no_limits.least
+  most = most_size else no_limits.most
   if not 1 <= least <= most { fail BadLimits { least_size, most_size } }
   Limits { least, most }
 }

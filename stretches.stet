@@ -8,7 +8,7 @@ must only panic explicitly
 import ./building { Builder }
 import ./canceling { is_best_cancellation, keeps_later_rows, none_could_be_split }
 import ./index { Index }
-import ./limits { Limits, are_allowed, is_within }
+import ./limits { Limits, are_allowed, is_within, no_limits }
 import ./listing
 import ./matches
 import ./narrowing
@@ -100,12 +100,7 @@ pub fn find_within<T, E>(
 fn index_of<T, E>(items: [T], target: [Int], amounts_of: fn(T) -> List<Int> fails E) -> Index
     fails Problem | E {
   var builder = Builder.new(target)
-  for at, item in items {
-    invariant builder.target == target and builder.rows == items[..at].map(amounts_of)
-
-    builder.add(amounts_of(item))
-  }
-
+  builder.add_items(items, amounts_of)
   builder.finish()
 }
 
@@ -182,7 +177,7 @@ pub fn cancel<T: Copy, E>(items: [T], amounts_of: fn(T) -> List<Int> fails E) ->
       and none_could_be_split(rows, rows[0].size, result.removed)
   }
 
-  cancel_up_to(items, amounts_of, items.size)
+  cancel_up_to(items, amounts_of, no_limits.most)
 }
 
 // Like `cancel`, but only removes stretches of at most `most_size` items. Those that touch are
@@ -241,15 +236,12 @@ fn cancel_up_to<T: Copy, E>(
   amounts_of: fn(T) -> List<Int> fails E,
   most: Int,
 ) -> Cancellation<T> fails Problem | E {
+  // The first item is mapped apart from the rest, since it decides how many quantities there are.
   first = items.first() else return Cancellation { removed: [], remaining: [] }
   first_row = amounts_of(first)
   var builder = Builder.new(List.filled(first_row.size, 0))
   builder.add(first_row)
-  for at in 1..items.size {
-    invariant builder.target.size == first_row.size and builder.rows == items[..at].map(amounts_of)
-
-    builder.add(amounts_of(items[at]))
-  }
+  builder.add_items(items[1..], amounts_of)
 
   spec rows = builder.rows
   removed = canceling.self_canceling(builder.finish(), most)
