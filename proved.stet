@@ -1,8 +1,8 @@
 // Rules about several calls. This file is only here for its proofs, and users can't import it.
 
-import ./limits { are_allowed, is_within }
+import ./limits { are_allowed }
 import ./matches
-import ./stretch { reaches }
+import ./promises { has_each_quantity, has_just_the_matches }
 import ./stretches { BadLimits, Matches, Problem, Stretch }
 
 // The count equals the number of stretches that listing yields.
@@ -46,7 +46,7 @@ pub fn trimming_twice_changes_nothing(found: Matches, one: Stretch) -> Bool {
 // the call refused or shows up in a refusal. `find_within`'s own claims can't say so, since they
 // don't see its defaults. So each of these three leaves one or both out, and doesn't pass none.
 pub fn leaves_out_most(rows: [List<Int>], target: [Int], least: Int?) -> Matches {
-  claim succeeds == (are_allowed(least, none) and has_each_quantity(rows, target))
+  claim succeeds == (are_allowed(least, none) and has_each_quantity(rows, row => row, target.size))
   claim if succeeds { has_just_the_matches(result, rows, target, least, none) }
   claim if fails BadLimits(bad) { bad.most_size is none }
 
@@ -54,7 +54,7 @@ pub fn leaves_out_most(rows: [List<Int>], target: [Int], least: Int?) -> Matches
 }
 
 pub fn leaves_out_least(rows: [List<Int>], target: [Int], most: Int?) -> Matches {
-  claim succeeds == (are_allowed(none, most) and has_each_quantity(rows, target))
+  claim succeeds == (are_allowed(none, most) and has_each_quantity(rows, row => row, target.size))
   claim if succeeds { has_just_the_matches(result, rows, target, none, most) }
   claim if fails BadLimits(bad) { bad.least_size is none }
 
@@ -62,29 +62,10 @@ pub fn leaves_out_least(rows: [List<Int>], target: [Int], most: Int?) -> Matches
 }
 
 pub fn leaves_out_both(rows: [List<Int>], target: [Int]) -> Matches {
-  claim succeeds == has_each_quantity(rows, target)
+  claim succeeds == has_each_quantity(rows, row => row, target.size)
   claim if succeeds { has_just_the_matches(result, rows, target, none, none) }
 
   stretches.find_within(rows, target, row => row)
-}
-
-// There's at least one quantity, and every row has an amount for each.
-spec fn has_each_quantity(rows: [List<Int>], target: [Int]) -> Bool {
-  target.size > 0 and every row in rows { row.size == target.size }
-}
-
-// `found` has every stretch that reaches the target and is within these limits, and no other.
-spec fn has_just_the_matches(
-  found: Matches,
-  rows: [List<Int>],
-  target: [Int],
-  least: Int?,
-  most: Int?,
-) -> Bool {
-  every start: Int, end: Int {
-    found.has(start, end)
-      == (reaches(rows, target, start, end) and is_within(end - start, least, most))
-  }
 }
 
 // Any matches can be asked about, and cut out of their list. A function's own `never panics`

@@ -6,14 +6,18 @@ pub module
 must only panic explicitly
 
 import ./building { Builder }
-import ./canceling { is_best_cancellation, keeps_later_rows, none_could_be_split }
+import ./canceling
 import ./index { Index }
-import ./limits { Limits, are_allowed, is_within, no_limits }
+import ./limits { Limits, are_allowed, no_limits }
 import ./listing
 import ./matches
 import ./narrowing
 import ./problem
-import ./stretch { is_blank_row, outside, reaches }
+import ./promises {
+  has_each_quantity, has_each_quantity_of_first, has_just_the_matches, is_why_cancel_fails,
+  is_why_find_fails, leaves_the_rest, removes_the_best,
+}
+import ./stretch { outside }
 
 pub type Stretch = stretch.Stretch
 pub type Matches = matches.Matches
@@ -30,24 +34,11 @@ pub type BadLimits = limits.BadLimits
 // order. It's called once for each item, from first to last.
 pub fn find<T, E>(items: [T], target: [Int], amounts_of: fn(T) -> List<Int> fails E) -> Matches
     fails Problem | E {
-  claim succeeds
-    == (target.size > 0
-      and every item in items { amounts_of(item) returns row and row.size == target.size })
+  claim succeeds == has_each_quantity(items, amounts_of, target.size)
   claim if fails :no_quantities { target.is_empty() }
-  claim if fails :wrong_amount_count(wrong) {
-    wrong.expected == target.size > 0 and is_first_wrong(items, amounts_of, wrong)
-  }
-
+  claim if fails :wrong_amount_count(wrong) { is_why_find_fails(wrong, items, amounts_of, target) }
   claim if succeeds {
-    every start: Int, end: Int {
-      result.has(start, end) == reaches(items.map(amounts_of), target, start, end)
-    }
-  }
-
-  claim if succeeds {
-    every at: Int {
-      result.is_blank(at) == is_blank_row(items.map(amounts_of), at)
-    }
+    has_just_the_matches(result, items.map(amounts_of), target, none, none)
   }
 
   Matches.of(index_of(items, target, amounts_of))
@@ -69,28 +60,13 @@ pub fn find_within<T, E>(
   most_size: Int? = none,
 ) -> Matches fails BadLimits | Problem | E {
   claim succeeds
-    == (are_allowed(least_size, most_size)
-      and target.size > 0
-      and every item in items { amounts_of(item) returns row and row.size == target.size })
+    == (are_allowed(least_size, most_size) and has_each_quantity(items, amounts_of, target.size))
   claim (fails BadLimits { .. }) == not are_allowed(least_size, most_size)
   claim if fails BadLimits(bad) { bad.least_size == least_size and bad.most_size == most_size }
   claim if fails :no_quantities { target.is_empty() }
-  claim if fails :wrong_amount_count(wrong) {
-    wrong.expected == target.size > 0 and is_first_wrong(items, amounts_of, wrong)
-  }
-
+  claim if fails :wrong_amount_count(wrong) { is_why_find_fails(wrong, items, amounts_of, target) }
   claim if succeeds {
-    every start: Int, end: Int {
-      result.has(start, end)
-        == (reaches(items.map(amounts_of), target, start, end)
-          and is_within(end - start, least_size, most_size))
-    }
-  }
-
-  claim if succeeds {
-    every at: Int {
-      result.is_blank(at) == is_blank_row(items.map(amounts_of), at)
-    }
+    has_just_the_matches(result, items.map(amounts_of), target, least_size, most_size)
   }
 
   allowed = Limits.new(least_size, most_size)
@@ -145,36 +121,11 @@ pub data Cancellation<T> { removed: List<Stretch>, remaining: List<T> }
 // from first to last.
 pub fn cancel<T: Copy, E>(items: [T], amounts_of: fn(T) -> List<Int> fails E) -> Cancellation<T>
     fails Problem | E {
-  claim succeeds == every item in items {
-    amounts_of(item) returns row
-      and amounts_of(items[0]) returns first
-      and row.size == first.size > 0
-  }
-
-  claim if fails :no_quantities {
-    items.size > 0 and amounts_of(items[0]) returns first and first.is_empty()
-  }
-
-  claim if fails :wrong_amount_count(wrong) {
-    wrong.item > 0 and is_first_wrong(items, amounts_of, wrong)
-  }
-
+  claim succeeds == has_each_quantity_of_first(items, amounts_of)
+  claim if fails Problem(refusal) { is_why_cancel_fails(refusal, items, amounts_of) }
+  claim if succeeds { leaves_the_rest(result.removed, result.remaining, items) }
   claim if succeeds {
-    identical(result.remaining, outside(items, result.removed, items.size))
-  }
-
-  claim if succeeds and items.is_empty() { result.removed.is_empty() }
-  claim if succeeds and items.size > 0 {
-    rows = items.map(amounts_of)
-    is_best_cancellation(rows, rows[0].size, rows.size, result.removed)
-      and result.remaining.map(amounts_of) == outside(rows, result.removed, rows.size)
-  }
-
-  // Of the choices that leave as few items, this settles which one it is, and how it's reported.
-  claim if succeeds and items.size > 0 {
-    rows = items.map(amounts_of)
-    keeps_later_rows(rows, rows[0].size, rows.size, result.removed)
-      and none_could_be_split(rows, rows[0].size, result.removed)
+    removes_the_best(result.removed, result.remaining.map(amounts_of), items.map(amounts_of), none)
   }
 
   cancel_up_to(items, amounts_of, no_limits.most)
@@ -192,40 +143,18 @@ pub fn cancel_within<T: Copy, E>(
   amounts_of: fn(T) -> List<Int> fails E,
   most_size: Int,
 ) -> Cancellation<T> fails BadLimits | Problem | E {
-  claim succeeds
-    == (most_size >= 1 and every item in items {
-      amounts_of(item) returns row
-        and amounts_of(items[0]) returns first
-        and row.size == first.size > 0
-    })
-
+  claim succeeds == (most_size >= 1 and has_each_quantity_of_first(items, amounts_of))
   claim (fails BadLimits { .. }) == (most_size < 1)
   claim if fails BadLimits(bad) { bad.least_size is none and bad.most_size == most_size }
-
-  claim if fails :no_quantities {
-    items.size > 0 and amounts_of(items[0]) returns first and first.is_empty()
-  }
-
-  claim if fails :wrong_amount_count(wrong) {
-    wrong.item > 0 and is_first_wrong(items, amounts_of, wrong)
-  }
-
+  claim if fails Problem(refusal) { is_why_cancel_fails(refusal, items, amounts_of) }
+  claim if succeeds { leaves_the_rest(result.removed, result.remaining, items) }
   claim if succeeds {
-    identical(result.remaining, outside(items, result.removed, items.size))
-  }
-
-  claim if succeeds and items.is_empty() { result.removed.is_empty() }
-  claim if succeeds and items.size > 0 {
-    rows = items.map(amounts_of)
-    is_best_cancellation(rows, rows[0].size, most_size, result.removed)
-      and result.remaining.map(amounts_of) == outside(rows, result.removed, rows.size)
-  }
-
-  // Of the choices that leave as few items, this settles which one it is, and how it's reported.
-  claim if succeeds and items.size > 0 {
-    rows = items.map(amounts_of)
-    keeps_later_rows(rows, rows[0].size, most_size, result.removed)
-      and none_could_be_split(rows, rows[0].size, result.removed)
+    removes_the_best(
+      result.removed,
+      result.remaining.map(amounts_of),
+      items.map(amounts_of),
+      most_size,
+    )
   }
 
   cancel_up_to(items, amounts_of, Limits.new(none, most_size).most)
@@ -248,19 +177,4 @@ fn cancel_up_to<T: Copy, E>(
   proof stretch.cuts_by_position(items, removed, items.size)
   proof stretch.cuts_by_position(rows, removed, items.size)
   Cancellation { remaining: items_outside(items, removed), removed }
-}
-
-// `wrong` describes the first item that doesn't have the expected number of amounts.
-spec fn is_first_wrong<T, E>(
-  items: [T],
-  amounts_of: fn(T) -> List<Int> fails E,
-  wrong: WrongAmountCount,
-) -> Bool {
-  wrong.item < items.size
-    and amounts_of(items[wrong.item]) returns row
-    and row.size == wrong.found
-    and wrong.found != wrong.expected
-    and every item in items[..wrong.item] {
-      amounts_of(item) returns good and good.size == wrong.expected
-    }
 }
