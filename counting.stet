@@ -86,7 +86,6 @@ pub proof fn matches_between(index: Index, end: Int, nearest: Int, farthest: Siz
 
   starts_differ_by_nothing(rows, target, nearest, end)
   spec from = farthest else 0
-  prove from <= nearest
   if farthest is some(first) {
     starts_differ_by_nothing(rows, target, first, end)
     prove every at in 0..first + 1 {

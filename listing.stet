@@ -80,7 +80,6 @@ pub Listing is Iterator {
 
       if @start is some(start) {
         proof starts_differ_by_nothing(@index.rows, @index.target, start, @end)
-        proof matches_by_link(@index.rows, @index.target, @index.limits, @end, start + 1, start)
         @start = @index.previous_equal[start]
         if @start is some(next) and @end - next > @index.limits.most { @start = none }
         proof matches_by_link(@index.rows, @index.target, @index.limits, @end, start, @start)

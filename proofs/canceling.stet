@@ -144,6 +144,8 @@ proof fn nothing_left_cancels(index: Index, most: Int, fewest: [Size], start: In
     left_grows(index, most, fewest, last, start)
     left_keeps_totals(index, most, fewest, first)
     left_keeps_totals(index, most, fewest, last)
+
+    // The two boundaries are where the stretch of what's left ends and starts.
     prove left_at(index, most, fewest, last) == left[..end]
     prove left_at(index, most, fewest, first) == left[..start]
 
