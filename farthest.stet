@@ -1,8 +1,8 @@
 // Finds where the longest match that ends at each boundary starts.
 //
-// At an *early* end, no start is too far for the most size, so it's the first boundary of the
-// nearest start's group (see grouping.stet). Only the *late* ends take a sweep of their own, and
-// with no most size there are none.
+// An end is *early* if fewer items than the most size come before it. No start is too far from it,
+// so the farthest is the first boundary of the nearest start's group (see grouping.stet). Only the
+// other, *late* ends take a sweep of their own, and with no most size there are none.
 
 import ./grouping { are_grouped, is_first_equal }
 import ./index { Index }
@@ -50,7 +50,7 @@ pub fn FarthestStarts.at(self, end: Size, nearest: Size) -> Size {
 }
 
 // Item i is for the end at `i + most`. It's the first start from i on that's in the group of that
-// end's link, if there is one. The sweep keeps the last boundary that it met in each group, so it
+// end's link, if it has one. The sweep keeps the last boundary that it met in each group, so it
 // never steps over the starts that are too far.
 fn sweep_back(links: [Size?], groups: [Size], most: Int) -> List<Size> {
   proved require are_grouped(links, groups) and 0 <= most

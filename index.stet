@@ -7,7 +7,6 @@
 // and the walk ends at one that's too far.
 
 import ./limits { Limits, no_limits }
-import ./narrowing
 import ./stretch { Stretch, cancels, is_blank_row, is_match, reaches, starts_differ_by_nothing }
 
 // Each of the two lists of links has an entry for every boundary.
