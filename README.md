@@ -1,8 +1,10 @@
 # stretches
-Finds, counts and cuts out consecutive stretches whose signed amounts reach an exact total, in one
-quantity or several at once.
+This Stet package finds, counts and cuts out consecutive stretches of a list whose signed amounts
+reach an exact total, in one quantity or several at once. A clerk can use it to clear the entries
+that cancel out, and a tester to find the longest stretch with equal numbers of each outcome.
 
-Add it to a Stet program with `stet add PATH_TO_THIS_FOLDER ledger/stretches`, and then:
+Add it to your program with `stet add PATH_TO_THIS_FOLDER ledger/stretches`. Then put this in
+src/main.stet, and run it with `stet run`. The comments show what it prints.
 
 ```stet
 import ledger/stretches
@@ -29,18 +31,53 @@ fn main() {
 }
 ```
 
-demo/main.stet is a longer program, which also finds the longest stretch with equal numbers of each
-outcome.
+demo/main.stet is a longer program. Before you cancel a real ledger, read about
+[chance matches](#chance-matches), since they can hide entries that are still open.
 
-## Limits on size
+## Calls
+A `Stretch` stands for `items[start..end]`, and its `size()` is its number of items. A *match* is a
+stretch that meets the target exactly in every quantity, and is within any limits that you gave.
+
+| Call | What it returns |
+|-|-|
+| `find(items, target, amounts_of)` | The `Matches`, which are called `found` below. |
+| `find_within(items, target, amounts_of, least_size: a, most_size: b)` | The same, for just the stretches of those sizes. Either limit can be left out. |
+| `found.count()` | How many matches there are, including those that overlap. |
+| `found.iter()` | Each match once, as it's asked for, by where they end and then shortest first. |
+| `found.longest()`, `found.shortest()` | That match, or none if there's no match. A tie goes to the earliest. |
+| `found.most_disjoint()` | As many matches as can be chosen without sharing an item, in order. They may touch. Each ends as early as it can, and is then as short as it can be. |
+| `found.trim(stretch)` | That match without the [blank items](#blank-items) at its ends. |
+| `cancel(items, amounts_of)` | The zero-sum stretches that it `removed`, and the items `remaining`, in order. It leaves as few as it can. In a tie it keeps the later item, so `5, -5, 5` loses its first two. |
+| `cancel_within(items, amounts_of, most_size: b)` | The same, but it only removes stretches of up to that size. |
+| `cut_out(items, stretches)` | The items that are in none of the stretches, in order. |
+
+**Always label a limit.** A lone limit with no label is the most size in `cancel_within`, but the
+*least* size in `find_within`.
+
+An amount can be any Int, and totals are exact even beyond 64 bits. An item can be of any type, even
+one that borrows, such as a line from `text.lines()`. `cancel` and `cut_out` return copies, so their
+items have to be `Copy`.
+
+### Failures and panics
+`find`, `cancel` and their `_within` forms call `amounts_of` once for each item, from first to last.
+They stop at the first of these failures:
+- A limit below 1, or a least size above the most, fails with `BadLimits` before any item is looked
+  at. It holds the `least_size` and `most_size` that you gave.
+- They fail with a `Problem` if there are no quantities, or if an item has a different number of
+  amounts than the target (for `cancel`, than the first item). It names that item, and says how many
+  it has and should have.
+- If `amounts_of` fails, they pass its failure on unchanged.
+
+Three things are checked on every call, and panic if they don't hold:
+- The stretches that you give `cut_out` have to be in order and inside the list, and not overlap.
+- A `Stretch` that you build has to start before its end.
+- The count has to fit in an Int, which it always does for fewer than 2^32 items.
+
+## Chance matches
 **In a long list, stretches match by chance.** Hundreds of unrelated entries can happen to add up to
 zero, and `cancel` removes them as one stretch. In one ledger of 10,000 entries, it removed 651 of
-the 976 that were really open. So if you know how long a real match can be, say so. Filtering
+the 976 that were really open. So if you know how long a real match can be, give a limit. Filtering
 afterward doesn't work, since the answers have by then been chosen from all the matches.
-
-**A limit makes chance matches rarer, but doesn't rule them out, above all where amounts repeat.**
-A limit of 10 happened to leave exactly those 976. But in another ledger of 10,000 entries, with 20
-repeating prices, the same limit hid 182 of the 3,408 that were open.
 
 ```stet
 import ledger/stretches
@@ -59,28 +96,22 @@ fn main() {
 }
 ```
 
-**Always label a limit, as these examples do.** A lone limit with no label is the most size in
-`cancel_within`, but the *least* size in `find_within`. Finding 0 in the `cents` above with
-`most_size: 2` lists just 0..2. With a bare `2`, it lists 0..2, 2..6 and 0..6.
-
-Size is the number of items, including [blank ones](#blank-items), and both limits are inclusive.
-Either may be longer than the list, up to the largest Int.
-- With `find_within`, every call on `found` answers for just the matches within the limits. So the
-  longest may be part of a stretch that's too long, and the shortest may contain one that's too
-  short.
-- `cancel_within` has no least size. Removed stretches that touch are measured separately, so
+Both limits are inclusive, and either may be longer than the list, up to the largest Int.
+- The longest match may be part of a stretch that's too long, and the shortest may contain one
+  that's too short.
+- `cancel_within` has no least size. It measures removed stretches that touch separately, so
   together they may exceed the limit.
 - Size is measured in the original list, so what remains may still cancel. With a most size of 3,
   `5, 3, -3, -5` leaves `5, -5`.
-- A limit below 1, or a least above the most, fails with `BadLimits` before any item is looked at.
-  It holds the `least_size` and `most_size` that you gave. Otherwise these calls map items and fail
-  just as `find` and `cancel` do.
 
 ### Putting reversals first
-Amounts alone can't tell which entries belong together, so canceling has one rule: leave the fewest
-items. Even with a small limit, that can part an entry from its reversal, and hide open entries
-instead. To put reversals first, cancel with a most size of 2, and then cancel what remains with the
-wider limit.
+**A limit makes chance matches rarer, but doesn't rule them out, above all where amounts repeat.** A
+limit of 10 happened to leave exactly those 976. But in another ledger of 10,000 entries, with 20
+repeating prices, it hid 182 of the 3,408 that were open.
+
+Amounts alone can't tell which entries belong together, so even with a small limit, leaving the
+fewest items can part an entry from its reversal. To put reversals first, cancel with a most size of
+2, and then cancel what remains with the wider limit.
 
 ```stet
 import ledger/stretches
@@ -101,15 +132,14 @@ fn main() {
 }
 ```
 
-- **The second step can still match by chance.** So can the first, where two unrelated entries with
-  opposite amounts lie side by side.
-- The second step's sizes, and the positions in `second.removed`, are those of the shorter list.
+**The second step can still match by chance.** So can the first, where two unrelated entries with
+opposite amounts lie side by side. The second step's sizes, and the positions in `second.removed`,
+are those of the shorter list.
 
 ## Blank items
-An item is blank if its amount is zero in every quantity, like a memo line or a skipped run.
-**A blank counts toward a size, and is a match for 0 by itself.** So a memo line can hide a
-reversal. If blanks shouldn't count, leave them out of your list. Positions are then those of the
-shorter list.
+An item is blank if its amount is zero in every quantity, like a memo line or a skipped run. **A
+blank counts toward a size, and is a match for 0 by itself.** So a memo line can hide a reversal. If
+blanks shouldn't count, leave them out of your list. Positions are then those of the shorter list.
 
 ```stet
 import ledger/stretches
@@ -131,9 +161,7 @@ fn main() {
 }
 ```
 
-### Trimming them
-A blank adds nothing to a total, so a match may take in any that lie beside it. `trim` drops them
-from both ends.
+A match may also take in any blanks that lie beside it, and `trim` drops those from both ends.
 
 ```stet
 import ledger/stretches
@@ -149,117 +177,69 @@ fn main() {
 ```
 
 - Blanks between other items stay in, and items that only cancel each other aren't blank.
-- It gives none if the stretch isn't one of `found`'s matches: if it misses the target, is outside
+- `trim` gives none just when the stretch isn't a match, because it misses the target, is outside
   the limits or runs past the end of the list.
-- **The answer is always a match too, so some blanks may stay.** A match that's all blank keeps its
-  first item, and with a `least_size`, trimming stops at that size. The blanks at the end go first,
-  so with a least size of 3, the example's 0..5 would trim to 1..4.
-
-## Calls
-A `Stretch` stands for `items[start..end]`. Its `size()` is at least 1.
-
-| Call | What it returns |
-|-|-|
-| `find(items, target, amounts_of)` | The `Matches`: the stretches whose amounts add up to `target`. |
-| `find_within(items, target, amounts_of, least_size: a, most_size: b)` | The same, for just the stretches of those sizes. Either limit can be left out, so label them. |
-| `found.count()` | How many there are, including those that overlap. |
-| `found.iter()` | Each of them as it's asked for, by where they end and then shortest first. |
-| `found.longest()`, `found.shortest()` | That match, or none. A tie goes to the earliest. |
-| `found.most_disjoint()` | As many matches as can be chosen without sharing an item, in order. |
-| `found.trim(stretch)` | That match without the blank items at its ends, or none if it isn't a match. |
-| `cancel(items, amounts_of)` | The zero-sum stretches that it `removed`, and the items `remaining`. It leaves as few as it can. |
-| `cancel_within(items, amounts_of, most_size: b)` | The same, but it only removes stretches of up to that size. |
-| `cut_out(items, stretches)` | The items that are in none of the stretches. It panics unless those are in order, inside the list and don't overlap, as `most_disjoint`'s are. |
-
-An item can be of any type, even one that borrows, such as a line from `text.lines()`. `cancel` and
-`cut_out` return copies, so theirs have to be `Copy`.
-
-An amount can be any Int, and totals are exact even beyond 64 bits. `find` and `cancel` fail with a
-`Problem` if there are no quantities, or if an item has a different number of amounts than the
-target (for `cancel`, than the first item). If `amounts_of` fails, they pass that failure on.
+- **The answer is always a match too, so some blanks may stay.** Trimming stops at the least size,
+  or at one item, and the blanks at the end go first. So a match that's all blank keeps its first
+  item, and with a least size of 3, the example's 0..5 would trim to 1..4.
 
 ## Time and memory
 Time and memory grow in proportion to the number of amounts, whatever the limits are, and listing
 adds a constant time for each match that it gives. `trim` only looks at the stretch that it's given.
 Each other call on `found` goes over the index again, so keep an answer that you need often.
 
-**This README's figures are for a native build, unless they name another.** Five million items with
-three quantities took about two seconds to index or to cancel, and about 130 bytes each when no
-running total repeated. Each further quantity adds about 16 bytes to that. The index holds fewer
-than 2^32 different running totals.
+**In a native build,** five million items with three quantities took about two seconds to index or
+to cancel, and about 130 bytes each when no running total repeated. Each further quantity adds about
+16 bytes to that. The index holds fewer than 2^32 different running totals.
 
 **Built with `--lib js` and run under node, the index holds at most 2^24 totals (16,777,216), and
-memory may run out well before that.** Finding 1 in five million ones took about 5 seconds and
-1.5 GB. Ten million took about 7 GB, and may not finish, and 17 million ran out of memory.
+memory may run out well before that.** Finding 1 in five million ones took about 5 seconds and 1.5
+GB. Ten million took about 7 GB, and may not finish, and 17 million ran out of memory.
 
-For a long list, use a native build, or `--lib wasm` if you call it from JavaScript. Wasm doesn't
-have that cap, and took 4 to 6 seconds for the 17 million. But it ran out of memory at 40 million,
-near 4 GB, so a list that long needs a native build.
+To search a long list from JavaScript, use `--lib wasm`. It doesn't have that cap, and took 4 to 6
+seconds for the 17 million. But it ran out of memory at 40 million, near 4 GB, so a list that long
+needs a native build.
 
 ## What's proved
-Here `find` and `cancel` include their `_within` forms. A match is a stretch that meets the target
-and is within any limits that you gave.
+These hold for lists of any length, with any number of quantities.
+- Every call returns just what [the table](#calls) says, including the order and the ties. The count
+  equals the number of matches that listing yields.
 - Every stretch that's found, trimmed or removed is nonempty, is within the limits, and meets the
-  target exactly in every quantity.
-- A limit that you leave out of `find_within`, or give as `none`, shuts out no match, however long
-  the list is, and never gets the call refused.
-- Listing yields every match once, by where they end and then shortest first, and the count equals
-  the number that it yields.
-- `longest` and `shortest` return the longest and the shortest match, the earliest if several tie,
-  and return none only if there's no match.
-- `most_disjoint`'s stretches share no item, and no larger set of matches does that. Each ends as
-  early as it can, and is then as short as it can be.
-- `trim` returns none just when the stretch isn't a match. It only drops blank items, and only from
-  the two ends. It drops them all, unless that would leave no items, or fewer than the least size.
-  Then it keeps just enough, and drops those at the end first. Trimming again changes nothing.
-- `cancel` keeps the list's totals, and keeps the remaining items in order. No other set of separate
-  zero-sum stretches within the limit would leave fewer items. In a tie, it keeps the later item,
-  so `5, -5, 5` loses its first two.
-- Without a limit, no stretch of what remains cancels. With one, no zero-sum stretch of the original
-  list that's within it remains whole.
-- The stretches that `cancel` reports never overlap or nest, and none of them could be split into
-  two that each cancel.
-- `cut_out` returns just the items outside the stretches, in order.
-- `find` and `cancel` fail just when the limits are bad, there are no quantities, an item has the
-  wrong number of amounts, or `amounts_of` fails. They name the first item with a wrong number, and
-  say how many it has and should have. Bad limits are reported as you gave them, before any item is
-  looked at.
-- Both call `amounts_of` once for each item, from first to last, and only stop early if they fail.
-  They never call it again once it has failed or an item is refused, and its failure comes back
-  unchanged.
-- Every call comes to an end without a panic, if your `amounts_of` does. There are two exceptions:
-  `count` may panic from 2^32 items on, and `cut_out` panics on stretches that overlap, are out of
-  order or run past the list. Those that `most_disjoint` gives for the same list are always safe.
-- No running total can overflow.
+  target exactly. No running total can overflow.
+- A limit that you leave out of `find_within`, or give as `none`, shuts out no match, and never gets
+  the call refused.
+- `trim` follows the rules under [Blank items](#blank-items), and trimming again changes nothing.
+- Canceling keeps the list's totals. Without a limit, no stretch of what remains cancels. With one,
+  no zero-sum stretch of the original list that's within it remains whole.
+- The removed stretches never overlap or nest, and none could be split into two that each cancel.
+- The calls map items and fail just as [Failures and panics](#failures-and-panics) says.
+- Every call comes to an end if your `amounts_of` does, and the package only panics in the three
+  ways that are listed there. The stretches from `most_disjoint` are always safe to cut out of their
+  list.
 
-The proofs cover lists of any length, with any number of quantities. They take it that:
-- Your items are Ints, or for the rule on leaving a limit out, are just lists of their amounts.
+The proofs take it that:
+- Your items are Ints, or for most of the rules on `find_within`, are just lists of their amounts.
   Other types run the same code, which only looks at their amounts.
 - Your `amounts_of` has no effects, such as changing a variable or reading a file. The rule on the
   order of its calls doesn't need that.
-- Memory doesn't run out, and the index can hold all the list's different running totals. That's
-  fewer than 2^32 in a native build, and at most 2^24 in the `js` build.
+- Memory doesn't run out, and the index can hold all the list's different running totals.
 - The standard library's own claims are true.
 
-## What's only tested, or checked at run time
-- **Time** isn't proved. Every call is tested on lists of 200,000 items under a limit on steps, and
-  on five million under a limit on CPU time. Limits that shut out billions of matches are tested on
-  up to a million, and so is trimming each match of a listing. That catches work that grows with the
-  square of the list, on the few shapes of list that are tried, but not code that's just a few times
-  slower.
+## What's only tested
+- **Time** is tested on lists of 200,000 items under a cap on steps, and on five million under a cap
+  on CPU time. Limits that shut out billions of matches are tested on up to a million items, and so
+  is trimming each match of a listing. That catches work that grows with the square of the list, on
+  the few shapes of list that are tried, but not code that's just a few times slower.
 - **Memory** was only measured by hand, and so were the `js` and `wasm` builds. The tests run a
   native build.
-- **Only tests cover** other types of item, and the wording of a `Problem` or a `BadLimits`.
-- **Which limit a lone unlabeled number is** in `find_within` is tested on one list.
+- **Only tests cover** other types of item, the wording of a `Problem` or a `BadLimits`, and which
+  limit an unlabeled number is.
 - **Putting reversals first** is tested on generated ledgers whose prices repeat, where each sale is
   open or is reversed straight away. Nothing checks that your entries really belong together.
 - **Adding the package** is tested in a new program and over another copy, and so is what each
   example above prints. `stet add` passes, but notes a call of `panic`, a few unproved guards and a
-  loop that may not end. The proofs rule those out, apart from the two panics named above.
-- **Checked on every call** are `cut_out`'s conditions, and that the count fits in an Int. If you
-  build a `Stretch` yourself, that panics unless its start is before its end.
+  loop that may not end. The proofs rule those out, apart from the three panics above.
 
-As a check on the claims themselves, the tests compare the whole answer of each call on `Matches`,
-and of `cancel`, with a model that tries every stretch. That includes ties, and how removed
-stretches are reported. They use every short list of a few values, with no limits and with every
-pair of them up to one past its length, and generated longer lists and limits.
+As a check on the claims themselves, the tests compare the whole answers of `cancel` and of each
+call on `Matches` with a model that tries every stretch. They use every short list of a few values,
+with no limits and with every pair of them up to one past its length, and generated longer lists.
